@@ -1,0 +1,28 @@
+# Notes
+
+## Open questions about the spec
+- **What is a majority a share of?** The spec doesn't say. It's a share of the votes cast, and a
+  member who ranks two proposals equally abstains between them. The secretary can ask for a share
+  of all members instead.
+- **May a ranking leave proposals out?** It's refused, since an omission could mean "last", "no
+  opinion" or a slip, and each gives different counts.
+- **Is exactly half a majority?** No. A rule that half or fewer could meet is refused, and a tied
+  vote keeps the survivor.
+- **Does "before" mean immediately before?** No, it means anywhere earlier on the agenda.
+- **Are A, B, C and B, A, C two agendas?** Yes. They open with the same pair, but the first proposal
+  is the first survivor, which matters when neither has the majority.
+- **What if order matters and there is no circle of preference?** A tie or a large required majority
+  can leave two proposals unable to displace each other. That is explained as a standoff.
+
+## Rules that must always hold
+1. A proposal's count is exactly the number of permitted agendas that it would win.
+2. The winners' counts add up exactly to the number of permitted agendas.
+3. Every possible winner has an example, which is permitted and really produces that winner when
+   it's replayed.
+4. The result is called independent of the agenda when one proposal wins under all permitted
+   agendas, and only then.
+5. A survivor is displaced when the challenger has the required majority, and only then. It's never
+   displaced by a proposal that no more members prefer.
+6. When order matters, every possible winner is in a circle or a standoff that is shown, and every
+   step of those is true of the members' rankings.
+7. A file with a mistake in it is refused with the reason, and is never counted on a guess.
