@@ -1,0 +1,66 @@
+// How one agenda is voted through, and which agendas are permitted.
+//
+// Proposals are numbered from 0, and an agenda is a list of those numbers.
+
+pub const max_proposals = 15
+
+pub type ProposalCount = Int where 1 <= it <= max_proposals
+
+// A yes or a no for each ordered pair of proposals.
+pub type Relation = [[Bool; max_proposals]; max_proposals]
+
+pub const no_pairs: Relation = [[false; max_proposals]; max_proposals]
+
+// All that the winner of an agenda depends on.
+pub data Contest {
+  size: ProposalCount,
+  displaces: Relation,  // displaces[a][b]: challenger a has the majority to displace survivor b.
+  precedes: Relation,   // precedes[a][b]: a must come somewhere before b.
+}
+
+pub spec fn Contest.has(self, proposal: Int) -> Bool { 0 <= proposal < @size }
+
+// The proposal that is left standing after these have been taken in order.
+pub spec fn survivor_of(contest: Contest, order: [Int]) -> Int {
+  if order.size <= 1 { return order.first() else 0 }
+  survivor = survivor_of(contest, order[..order.size - 1])
+  challenger = order[order.size - 1]
+  is_displaced =
+    contest.has(challenger) and contest.has(survivor) and contest.displaces[challenger][survivor]
+  if is_displaced { challenger } else { survivor }
+}
+
+// A proposal may come up once, and only after all those that must come before it.
+pub spec fn may_follow(contest: Contest, earlier: [Int], next: Int) -> Bool {
+  contest.has(next) and not earlier.has(next) and every other in 0..contest.size {
+    if contest.precedes[other][next] { earlier.has(other) }
+  }
+}
+
+// Whether these proposals break no rule so far, as the start of an agenda.
+pub spec fn is_in_order(contest: Contest, start: [Int]) -> Bool {
+  every at in 0..start.size { may_follow(contest, start[..at], start[at]) }
+}
+
+pub spec fn is_permitted(contest: Contest, agenda: [Int]) -> Bool {
+  agenda.size == contest.size and is_in_order(contest, agenda)
+}
+
+// The proposal that survives one vote.
+pub fn Contest.vote(self, survivor: Int, challenger: Int) -> Int {
+  if @displaces[challenger][survivor] { challenger } else { survivor }
+}
+
+// The survivor after each item of the agenda. The last one is the winner.
+pub fn Contest.replay(self, agenda: [Int]) -> List<Int> {
+  require agenda.all(proposal => 0 <= proposal < @size)
+  claim result.size == agenda.size
+  claim every at in 0..agenda.size { result[at] == survivor_of(self, agenda[..at + 1]) }
+
+  var survivors = List<Int>()
+  for next in agenda {
+    survivors.push(if survivors.last() is some(survivor) { @vote(survivor, next) } else { next })
+  }
+
+  survivors
+}

@@ -1,0 +1,17 @@
+// Contests for the tests of several modules.
+import ./contest { Contest, ProposalCount, Relation, no_pairs }
+
+fn relation_of(pairs: [(Int, Int)]) -> Relation {
+  var relation = no_pairs
+  for (first, second) in pairs { relation[first][second] = true }
+  relation
+}
+
+pub fn contest_of(size: ProposalCount, displaces: [(Int, Int)], precedes: [(Int, Int)]) -> Contest {
+  Contest { size, displaces: relation_of(displaces), precedes: relation_of(precedes) }
+}
+
+// 0 displaces 1, which displaces 2, which displaces 0.
+pub fn circle_of_three(precedes: [(Int, Int)]) -> Contest {
+  contest_of(3, [(0, 1), (1, 2), (2, 0)], precedes)
+}
