@@ -15,3 +15,20 @@ pub fn contest_of(size: ProposalCount, displaces: [(Int, Int)], precedes: [(Int,
 pub fn circle_of_three(precedes: [(Int, Int)]) -> Contest {
   contest_of(3, [(0, 1), (1, 2), (2, 0)], precedes)
 }
+
+// Every order of the numbers below `size`, in dictionary order.
+pub fn all_orders(size: Int) -> List<List<Int>> {
+  var orders: List<List<Int>> = [[]]
+  for _ in 0..size {
+    var longer = List<List<Int>>()
+    for order in orders {
+      for next in 0..size {
+        if not order.has(next) { longer.push(order + [next]) }
+      }
+    }
+
+    orders = longer
+  }
+
+  orders
+}

@@ -1,0 +1,73 @@
+// Counts the agendas that each proposal wins, without trying them one by one.
+//
+// Fifteen proposals have over a trillion agendas. But how a meeting can end depends only on which
+// proposals are still waiting and which one has survived so far, and there are under half a million
+// such states.
+import ./contest { Contest, max_proposals }
+
+// A set of proposals, with a bit for each.
+type Waiting = Int where 0 <= it < 1 << max_proposals
+
+// For each survivor, the number of ways to finish the meeting so that a chosen proposal wins.
+type Row = [Int; max_proposals]
+
+pub data Outcome {
+  agendas: Int,     // How many agendas are permitted.
+  wins: List<Int>,  // How many of them each proposal wins.
+}
+
+fn everyone(contest: Contest) -> Waiting { (1 << contest.size) - 1 }
+
+fn is_waiting(waiting: Waiting, proposal: Int) -> Bool {
+  0 <= proposal < max_proposals and (waiting >> proposal) & 1 == 1
+}
+
+fn without(waiting: Waiting, proposal: Int) -> Waiting { waiting & ~(1 << proposal) }
+
+// Whether a proposal can be taken next.
+fn is_ready(contest: Contest, waiting: Waiting, proposal: Int) -> Bool {
+  if not is_waiting(waiting, proposal) { return false }
+  for other in 0..contest.size {
+    if contest.precedes[other][proposal] and is_waiting(waiting, other) { return false }
+  }
+
+  true
+}
+
+// Returns a row for each set of waiting proposals. Taking a proposal out of a set makes its number
+// smaller, so each row needs only the rows before it.
+fn ways_to_win(contest: Contest, goal: Int) -> List<Row> {
+  var finished: Row = [0; max_proposals]
+  finished[goal] = 1
+  var ways: List<Row> = [finished]
+  for waiting in 1..everyone(contest) + 1 {
+    var row: Row = [0; max_proposals]
+    for challenger in 0..contest.size {
+      if not is_ready(contest, waiting, challenger) { continue }
+      after = ways[without(waiting, challenger)]
+      for survivor in 0..contest.size { row[survivor] += after[contest.vote(survivor, challenger)] }
+    }
+
+    ways.push(row)
+  }
+
+  ways
+}
+
+// The first proposal on an agenda survives without a vote.
+fn wins_opening_with(contest: Contest, ways: [Row], first: Int) -> Int {
+  all = everyone(contest)
+  if is_ready(contest, all, first) { ways[without(all, first)][first] } else { 0 }
+}
+
+fn count_wins(contest: Contest, ways: [Row]) -> Int {
+  var wins = 0
+  for first in 0..contest.size { wins += wins_opening_with(contest, ways, first) }
+  wins
+}
+
+pub fn count(contest: Contest) -> Outcome {
+  var wins = List<Int>()
+  for goal in 0..contest.size { wins.push(count_wins(contest, ways_to_win(contest, goal))) }
+  Outcome { agendas: wins.sum(), wins }
+}

@@ -1,0 +1,75 @@
+import random
+import ./contest { ProposalCount }
+import ./samples { all_orders, circle_of_three, contest_of }
+
+// The slow model lists every order, and calls none of the code that it checks.
+fn permitted_by_model(contest: Contest) -> List<List<Int>> {
+  all_orders(contest.size).filter(order => {
+    for at, later in order {
+      if order[..at].any(earlier => contest.precedes[later][earlier]) { return false }
+    }
+
+    true
+  })
+}
+
+fn winner_by_model(contest: Contest, agenda: [Int]) -> Int {
+  var survivor = agenda[0]
+  for next in agenda[1..] {
+    if contest.displaces[next][survivor] { survivor = next }
+  }
+
+  survivor
+}
+
+fn expect_same_as_model(contest: Contest) {
+  agendas = permitted_by_model(contest)
+  outcome = count(contest)
+  expect outcome.agendas == agendas.size
+  for goal in 0..contest.size {
+    won = agendas.filter(agenda => winner_by_model(contest, agenda) == goal)
+    expect outcome.wins[goal] == won.size
+  }
+}
+
+fn pairs_where(size: Int, keep: fn(Int, Int) -> Bool) -> List<(Int, Int)> {
+  var pairs = List<(Int, Int)>()
+  for a in 0..size {
+    for b in 0..size {
+      if a != b and keep(a, b) { pairs.push((a, b)) }
+    }
+  }
+
+  pairs
+}
+
+type FewProposals = ProposalCount where it <= 6
+
+test "matches trying every agenda" (size: FewProposals, seed: u32) {
+  var rng = random.new(seed)
+  displaces = pairs_where(size, (_, _) => rng.below(2) == 0)
+  precedes = pairs_where(size, (_, _) => rng.below(10) == 0)
+  expect_same_as_model(contest_of(size, displaces, precedes))
+}
+
+test "matches trying every agenda, in every contest of three" {
+  pairs = pairs_where(3, (_, _) => true)
+  subsets = List.filled_by(64, bits => pairs.filter(pair => {
+    (bits >> (pairs.find(pair) else panic("it's one of the pairs"))) & 1 == 1
+  }))
+
+  for displaces in subsets {
+    for precedes in subsets { expect_same_as_model(contest_of(3, displaces, precedes)) }
+  }
+}
+
+test "in a circle of three, whichever comes last wins" {
+  expect count(circle_of_three([])).wins == [2, 2, 2]
+  expect count(circle_of_three([(0, 1)])).wins == [0, 2, 1]
+}
+
+test "fifteen proposals in an even circle share all 15! agendas equally" {
+  outcome = count(contest_of(15, pairs_where(15, (a, b) => (b - a).floor_mod(15) <= 7), []))
+  expect outcome.agendas == 1_307_674_368_000
+  expect outcome.wins == List.filled(15, 87_178_291_200)
+}
