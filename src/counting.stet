@@ -12,8 +12,10 @@ type Waiting = Int where 0 <= it < 1 << max_proposals
 type Row = [Int; max_proposals]
 
 pub data Outcome {
-  agendas: Int,     // How many agendas are permitted.
-  wins: List<Int>,  // How many of them each proposal wins.
+  agendas: Int,                // How many agendas are permitted.
+  wins: List<Int>,             // How many of them each proposal wins.
+  examples: List<List<Int>?>,  // For each proposal, an agenda that it wins, if there is one.
+  winners: List<Int>,          // The proposals that win any.
 }
 
 fn everyone(contest: Contest) -> Waiting { (1 << contest.size) - 1 }
@@ -66,8 +68,53 @@ fn count_wins(contest: Contest, ways: [Row]) -> Int {
   wins
 }
 
+// Builds the first agenda in dictionary order that the table's proposal wins, by always taking the
+// first proposal that leaves it a way to win. It has to win at least one.
+fn find_example(contest: Contest, ways: [Row]) -> List<Int> {
+  var survivor = first_opener(contest, ways)
+  var agenda: List<Int> = [survivor], waiting = without(everyone(contest), survivor)
+  while waiting != 0 {
+    challenger = first_challenger(contest, ways, waiting, survivor)
+    agenda.push(challenger)
+    waiting = without(waiting, challenger)
+    survivor = contest.vote(survivor, challenger)
+  }
+
+  agenda
+}
+
+fn first_opener(contest: Contest, ways: [Row]) -> Int {
+  for first in 0..contest.size {
+    if wins_opening_with(contest, ways, first) > 0 { return first }
+  }
+
+  panic("a winning agenda opens with some proposal")
+}
+
+fn first_challenger(contest: Contest, ways: [Row], waiting: Waiting, survivor: Int) -> Int {
+  for challenger in 0..contest.size {
+    if not is_ready(contest, waiting, challenger) { continue }
+    after = ways[without(waiting, challenger)]
+    if after[contest.vote(survivor, challenger)] > 0 { return challenger }
+  }
+
+  panic("a way to win goes on with some proposal")
+}
+
 pub fn count(contest: Contest) -> Outcome {
-  var wins = List<Int>()
-  for goal in 0..contest.size { wins.push(count_wins(contest, ways_to_win(contest, goal))) }
-  Outcome { agendas: wins.sum(), wins }
+  var wins = List<Int>(), examples = List<List<Int>?>()
+  for goal in 0..contest.size {
+    ways = ways_to_win(contest, goal)
+    won = count_wins(contest, ways)
+    wins.push(won)
+    examples.push(if won > 0 { find_example(contest, ways) } else { none })
+  }
+
+  winners = List.filled_by(contest.size, goal => goal).filter(goal => wins[goal] > 0)
+  Outcome { agendas: wins.sum(), wins, examples, winners }
+}
+
+// The proposal that wins whatever the agenda, if there is one.
+pub fn Outcome.certain_winner(self) -> Int? {
+  if @winners.size == 1 { @winners[0] } else { none }
 }

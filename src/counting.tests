@@ -29,6 +29,9 @@ fn expect_same_as_model(contest: Contest) {
   for goal in 0..contest.size {
     won = agendas.filter(agenda => winner_by_model(contest, agenda) == goal)
     expect outcome.wins[goal] == won.size
+    expect outcome.examples[goal] == won.first()
+    expect outcome.winners.has(goal) == (won.size > 0)
+    expect (outcome.certain_winner() == goal) == (won.size > 0 and won.size == agendas.size)
   }
 }
 
@@ -72,4 +75,17 @@ test "fifteen proposals in an even circle share all 15! agendas equally" {
   outcome = count(contest_of(15, pairs_where(15, (a, b) => (b - a).floor_mod(15) <= 7), []))
   expect outcome.agendas == 1_307_674_368_000
   expect outcome.wins == List.filled(15, 87_178_291_200)
+}
+
+test "a proposal that wins two agendas in a trillion still gets its example" {
+  // Each proposal displaces all those after it, except that neighbors are the other way round.
+  displaces = pairs_where(15, (a, b) => b > a + 1 or a == b + 1)
+  contest = contest_of(15, displaces, [])
+  outcome = count(contest)
+  expect outcome.certain_winner() is none
+  expect outcome.wins[14] == 2  // The opening pair can be taken either way round.
+  for goal, example in outcome.examples {
+    agenda = example else panic("every proposal can win")
+    expect winner_by_model(contest, agenda) == goal
+  }
 }
