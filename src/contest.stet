@@ -46,6 +46,25 @@ pub spec fn is_permitted(contest: Contest, agenda: [Int]) -> Bool {
   agenda.size == contest.size and is_in_order(contest, agenda)
 }
 
+pub spec fn is_won_by(contest: Contest, agenda: [Int], goal: Int) -> Bool {
+  is_permitted(contest, agenda) and survivor_of(contest, agenda) == goal
+}
+
+// Every list of this length whose items are in `0..choices`, once each.
+pub spec fn all_lists(choices: Int, length: Int) -> [List<Int>] {
+  if length <= 0 { return [[]] }
+  shorter = all_lists(choices, length - 1)
+  range_list(0, choices).flat_map(first => shorter.map(rest => [first] + rest))
+}
+
+pub spec fn agendas_permitted(contest: Contest) -> Int {
+  all_lists(contest.size, contest.size).count(agenda => is_permitted(contest, agenda))
+}
+
+pub spec fn agendas_won(contest: Contest, goal: Int) -> Int {
+  all_lists(contest.size, contest.size).count(agenda => is_won_by(contest, agenda, goal))
+}
+
 // The proposal that survives one vote.
 pub fn Contest.vote(self, survivor: Int, challenger: Int) -> Int {
   if @displaces[challenger][survivor] { challenger } else { survivor }

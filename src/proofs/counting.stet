@@ -1,0 +1,221 @@
+// Why the table of states gives the same counts as trying every agenda.
+part of counting
+
+spec fn can_take(contest: Contest, waiting: Waiting, proposal: Int) -> Bool {
+  contest.has(proposal) and is_waiting(waiting, proposal) and every other in 0..contest.size {
+    not (contest.precedes[other][proposal] and is_waiting(waiting, other))
+  }
+}
+
+// What the table holds: the ways to go on from a state so that `goal` wins.
+spec fn finishes(contest: Contest, waiting: Waiting, survivor: Int, goal: Int) -> Int {
+  decreases (waiting, max_proposals + 1)
+
+  if waiting == 0 { return Int(survivor == goal) }
+  finishes_below(contest, waiting, survivor, goal, contest.size)
+}
+
+// Those whose next challenger has a number below `limit`.
+spec fn finishes_below(
+  contest: Contest,
+  waiting: Waiting,
+  survivor: Int,
+  goal: Int,
+  limit: Int,
+) -> Int {
+  decreases (waiting, limit)
+
+  if not (0 < limit <= contest.size and contest.has(survivor)) { return 0 }
+  challenger = limit - 1
+  others = finishes_below(contest, waiting, survivor, goal, challenger)
+  if not can_take(contest, waiting, challenger) { return others }
+  others + finishes(contest, without(waiting, challenger), contest.vote(survivor, challenger), goal)
+}
+
+spec fn are_rows_right(contest: Contest, ways: [Row], goal: Int) -> Bool {
+  ways.size <= 1 << max_proposals and every waiting in 0..ways.size {
+    every survivor in 0..contest.size {
+      ways[waiting][survivor] == finishes(contest, waiting, survivor, goal)
+    }
+  }
+}
+
+spec fn is_table(contest: Contest, ways: [Row], goal: Int) -> Bool {
+  ways.size == everyone(contest) + 1 and are_rows_right(contest, ways, goal)
+}
+
+// How many of the permitted agendas that begin with `start` are won by `goal`.
+spec fn wins_from(contest: Contest, start: [Int], goal: Int) -> Int {
+  all_lists(contest.size, contest.size - start.size)
+    .count(rest => is_won_by(contest, start + rest, goal))
+}
+
+proof fn wins_from_nothing(contest: Contest, goal: Int) {
+  claim wins_from(contest, [], goal) == agendas_won(contest, goal)
+}
+
+proof fn wins_from_whole(contest: Contest, agenda: [Int], goal: Int) {
+  require agenda.size >= contest.size
+  claim wins_from(contest, agenda, goal) == Int(is_won_by(contest, agenda, goal))
+}
+
+proof fn count_with_first(lists: [List<Int>], first: Int, f: fn([Int]) -> Bool) {
+  claim lists.map(rest => [first] + rest).count(list => f(list))
+    == lists.count(rest => f([first] + rest))
+}
+
+proof fn count_by_first(firsts: [Int], lists: [List<Int>], f: fn([Int]) -> Bool) {
+  claim firsts.flat_map(first => lists.map(rest => [first] + rest)).count(list => f(list))
+    == firsts.sum(first => lists.count(rest => f([first] + rest)))
+
+  if firsts.last() is some(last) {
+    count_by_first(firsts[..firsts.size - 1], lists, f)
+    count_with_first(lists, last, f)
+  }
+}
+
+proof fn wins_split_by_next(contest: Contest, start: [Int], goal: Int) {
+  require start.size < contest.size
+  claim wins_from(contest, start, goal)
+    == range_list(0, contest.size).sum(next => wins_from(contest, start + [next], goal))
+
+  shorter = all_lists(contest.size, contest.size - start.size - 1)
+  count_by_first(
+    range_list(0, contest.size),
+    shorter,
+    rest => is_won_by(contest, start + rest, goal),
+  )
+  prove every next in 0..contest.size {
+    wins_from(contest, start + [next], goal)
+      == shorter.count(rest => is_won_by(contest, start + ([next] + rest), goal))
+  } by {
+    count_same(
+      shorter,
+      rest => is_won_by(contest, start + [next] + rest, goal),
+      rest => is_won_by(contest, start + ([next] + rest), goal),
+    )
+  }
+}
+
+// `start` breaks no rule, and `waiting` has just the proposals that aren't in it.
+spec fn leaves(contest: Contest, start: [Int], waiting: Waiting) -> Bool {
+  is_in_order(contest, start)
+    and waiting <= everyone(contest)
+    and start.size + waiting.count_ones() == contest.size
+    and every proposal in 0..contest.size {
+      is_waiting(waiting, proposal) == not start.has(proposal)
+    }
+}
+
+proof fn everyone_waits_at_first(contest: Contest) { claim leaves(contest, [], everyone(contest)) }
+
+proof fn taking_clears_one_bit(waiting: Waiting, proposal: Int) {
+  require is_waiting(waiting, proposal)
+  claim without(waiting, proposal) < waiting
+  claim without(waiting, proposal).count_ones() == waiting.count_ones() - 1
+  claim every other in 0..max_proposals {
+    is_waiting(without(waiting, proposal), other)
+      == (is_waiting(waiting, other) and other != proposal)
+  }
+}
+
+proof fn one_more_in_order(contest: Contest, start: [Int], next: Int) {
+  claim is_in_order(contest, start + [next])
+    == (is_in_order(contest, start) and may_follow(contest, start, next))
+
+  prove every at in 0..=start.size { identical((start + [next])[..at], start[..at]) }
+}
+
+proof fn one_more_vote(contest: Contest, start: [Int], next: Int) {
+  require start.size > 0, contest.has(next), contest.has(survivor_of(contest, start))
+  claim survivor_of(contest, start + [next]) == contest.vote(survivor_of(contest, start), next)
+}
+
+proof fn take_next(contest: Contest, start: [Int], waiting: Waiting, next: Int) {
+  require leaves(contest, start, waiting)
+  claim is_in_order(contest, start + [next]) == can_take(contest, waiting, next)
+  claim if can_take(contest, waiting, next) {
+    leaves(contest, start + [next], without(waiting, next))
+  }
+
+  one_more_in_order(contest, start, next)
+  if can_take(contest, waiting, next) { taking_clears_one_bit(waiting, next) }
+}
+
+// A start that breaks a rule leads to no permitted agenda.
+proof fn broken_start_wins_nothing(contest: Contest, start: [Int], goal: Int) {
+  require not is_in_order(contest, start)
+  claim wins_from(contest, start, goal) == 0
+
+  prove every rest in all_lists(contest.size, contest.size - start.size) {
+    not is_in_order(contest, start + rest)
+  } by {
+    start_is_in_order(contest, start, rest)
+  }
+}
+
+proof fn start_is_in_order(contest: Contest, start: [Int], rest: [Int]) {
+  claim if is_in_order(contest, start + rest) { is_in_order(contest, start) }
+
+  prove every at in 0..=start.size { identical((start + rest)[..at], start[..at]) }
+}
+
+// The heart of it: all that matters about a start is who is waiting and who has survived.
+proof fn state_counts_agendas(contest: Contest, start: [Int], waiting: Waiting, goal: Int) {
+  require start.size > 0, leaves(contest, start, waiting), contest.has(survivor_of(contest, start))
+  decreases (waiting, max_proposals + 1)
+  claim finishes(contest, waiting, survivor_of(contest, start), goal)
+    == wins_from(contest, start, goal)
+
+  if waiting == 0 {
+    wins_from_whole(contest, start, goal)
+  } else {
+    wins_split_by_next(contest, start, goal)
+    state_counts_agendas_below(contest, start, waiting, goal, contest.size)
+  }
+}
+
+proof fn state_counts_agendas_below(
+  contest: Contest,
+  start: [Int],
+  waiting: Waiting,
+  goal: Int,
+  limit: Int,
+) {
+  require start.size > 0, leaves(contest, start, waiting), contest.has(survivor_of(contest, start))
+  require 0 <= limit <= contest.size
+  decreases (waiting, limit)
+  claim finishes_below(contest, waiting, survivor_of(contest, start), goal, limit)
+    == range_list(0, limit).sum(next => wins_from(contest, start + [next], goal))
+
+  if limit > 0 {
+    next = limit - 1
+    state_counts_agendas_below(contest, start, waiting, goal, next)
+    take_next(contest, start, waiting, next)
+    if can_take(contest, waiting, next) {
+      taking_clears_one_bit(waiting, next)
+      one_more_vote(contest, start, next)
+      state_counts_agendas(contest, start + [next], without(waiting, next), goal)
+    } else {
+      broken_start_wins_nothing(contest, start + [next], goal)
+    }
+  }
+}
+
+proof fn opening_counts_agendas(contest: Contest, first: Int, goal: Int) {
+  claim wins_from(contest, [first], goal)
+    == if can_take(contest, everyone(contest), first) {
+      finishes(contest, without(everyone(contest), first), first, goal)
+    } else {
+      0
+    }
+
+  all = everyone(contest)
+  everyone_waits_at_first(contest)
+  take_next(contest, [], all, first)
+  if can_take(contest, all, first) {
+    state_counts_agendas(contest, [first], without(all, first), goal)
+  } else {
+    broken_start_wins_nothing(contest, [first], goal)
+  }
+}
