@@ -100,11 +100,22 @@ fn count_wins(contest: Contest, ways: [Row], goal: ProofOnly<Int>) -> Int {
 
 // Builds the first agenda in dictionary order that the table's proposal wins, by always taking the
 // first proposal that leaves it a way to win. It has to win at least one.
-fn find_example(contest: Contest, ways: [Row]) -> List<Int> {
+fn find_example(contest: Contest, ways: [Row], goal: ProofOnly<Int>) -> List<Int> {
+  proved require is_table(contest, ways, goal)
+  claim is_won_by(contest, result, goal)
+
   var survivor = first_opener(contest, ways)
+  proof everyone_waits_at_first(contest)
+  proof take_next(contest, [], everyone(contest), survivor)
   var agenda: List<Int> = [survivor], waiting = without(everyone(contest), survivor)
   while waiting != 0 {
+    invariant agenda.size > 0 and leaves(contest, agenda, waiting)
+    invariant contest.has(survivor) and survivor == survivor_of(contest, agenda)
+    invariant ways[waiting][survivor] > 0
+
     challenger = first_challenger(contest, ways, waiting, survivor)
+    proof take_next(contest, agenda, waiting, challenger)
+    proof one_more_vote(contest, agenda, challenger)
     agenda.push(challenger)
     waiting = without(waiting, challenger)
     survivor = contest.vote(survivor, challenger)
@@ -114,6 +125,9 @@ fn find_example(contest: Contest, ways: [Row]) -> List<Int> {
 }
 
 fn first_opener(contest: Contest, ways: [Row]) -> Int {
+  claim can_take(contest, everyone(contest), result)
+  claim ways[without(everyone(contest), result)][result] > 0
+
   for first in 0..contest.size {
     if wins_opening_with(contest, ways, first) > 0 { return first }
   }
@@ -122,6 +136,9 @@ fn first_opener(contest: Contest, ways: [Row]) -> Int {
 }
 
 fn first_challenger(contest: Contest, ways: [Row], waiting: Waiting, survivor: Int) -> Int {
+  claim can_take(contest, waiting, result)
+  claim ways[without(waiting, result)][contest.vote(survivor, result)] > 0
+
   for challenger in 0..contest.size {
     if not is_ready(contest, waiting, challenger) { continue }
     after = ways[without(waiting, challenger)]
@@ -131,19 +148,77 @@ fn first_challenger(contest: Contest, ways: [Row], waiting: Waiting, survivor: I
   panic("a way to win goes on with some proposal")
 }
 
+spec fn is_example(contest: Contest, example: List<Int>?, goal: Int) -> Bool {
+  if example is some(agenda) {
+    is_won_by(contest, agenda, goal)
+  } else {
+    agendas_won(contest, goal) == 0
+  }
+}
+
 pub fn count(contest: Contest) -> Outcome {
   claim result.wins.size == contest.size
   claim every goal in 0..contest.size { result.wins[goal] == agendas_won(contest, goal) }
+  claim result.wins.sum() == result.agendas == agendas_permitted(contest)
 
-  var wins = List<Int>(), examples = List<List<Int>?>()
+  // Each proposal that can win has an example, which is permitted and which it wins.
+  claim result.examples.size == contest.size
+  claim every goal in 0..contest.size { is_example(contest, result.examples[goal], goal) }
+
+  // Nobody is named as a possible winner who isn't, and no agenda has a winner who isn't named.
+  claim every goal: Int {
+    result.winners.has(goal) == (contest.has(goal) and agendas_won(contest, goal) > 0)
+  }
+
+  claim every agenda: [Int] {
+    if is_permitted(contest, agenda) { result.winners.has(survivor_of(contest, agenda)) }
+  }
+
+  // The result is independent of the agenda when one proposal wins them all, and only then.
+  claim if result.certain_winner() is some(winner) {
+    every agenda: [Int] {
+      if is_permitted(contest, agenda) { survivor_of(contest, agenda) == winner }
+    }
+  }
+
+  claim every goal in 0..contest.size {
+    (result.certain_winner() == goal)
+      == (agendas_won(contest, goal) == agendas_permitted(contest)
+        and agendas_permitted(contest) > 0)
+  }
+
+  var wins = List<Int>(), examples = List<List<Int>?>(), winners = List<Int>()
   for goal in 0..contest.size {
+    invariant wins.size == goal and examples.size == goal
+    invariant every done in 0..goal { wins[done] == agendas_won(contest, done) }
+    invariant every done in 0..goal { is_example(contest, examples[done], done) }
+    invariant wins.sum() == wins_below(contest, goal)
+    invariant every other: Int {
+      winners.has(other) == (0 <= other < goal and agendas_won(contest, other) > 0)
+    }
+
+    invariant if winners.size == 0 { wins.sum() == 0 }
+    invariant if winners.size == 1 { wins.sum() == agendas_won(contest, winners[0]) }
+    invariant if winners.size > 1 {
+      every done in 0..goal { agendas_won(contest, done) < wins.sum() }
+    }
+
+    invariant wins.sum() >= winners.size
+    invariant every done in 0..goal { agendas_won(contest, done) <= wins.sum() }
+
     ways = ways_to_win(contest, goal)
     won = count_wins(contest, ways, proof_only(goal))
     wins.push(won)
-    examples.push(if won > 0 { find_example(contest, ways) } else { none })
+    if won > 0 {
+      examples.push(find_example(contest, ways, proof_only(goal)))
+      winners.push(goal)
+    } else {
+      examples.push(none)
+    }
   }
 
-  winners = List.filled_by(contest.size, goal => goal).filter(goal => wins[goal] > 0)
+  proof wins_add_up(contest)
+  proof winners_are_counted(contest)
   Outcome { agendas: wins.sum(), wins, examples, winners }
 }
 

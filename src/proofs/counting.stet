@@ -219,3 +219,105 @@ proof fn opening_counts_agendas(contest: Contest, first: Int, goal: Int) {
     broken_start_wins_nothing(contest, [first], goal)
   }
 }
+
+spec fn wins_below(contest: Contest, limit: Int) -> Int {
+  range_list(0, limit).sum(goal => agendas_won(contest, goal))
+}
+
+proof fn survivor_is_a_proposal(contest: Contest, agenda: [Int]) {
+  require is_permitted(contest, agenda)
+  claim contest.has(survivor_of(contest, agenda))
+
+  prove contest.has(agenda[0])
+
+  first_proposal_is_enough(contest, agenda)
+}
+
+proof fn first_proposal_is_enough(contest: Contest, order: [Int]) {
+  require order.size > 0, contest.has(order[0])
+  claim contest.has(survivor_of(contest, order))
+}
+
+proof fn wins_below_add_up(contest: Contest, limit: Int) {
+  require limit >= 0
+  claim wins_below(contest, limit)
+    == all_lists(contest.size, contest.size).count(agenda => is_won_below(contest, agenda, limit))
+
+  if limit > 0 {
+    wins_below_add_up(contest, limit - 1)
+    one_more_winner(contest, all_lists(contest.size, contest.size), limit - 1)
+  }
+}
+
+spec fn is_won_below(contest: Contest, agenda: [Int], limit: Int) -> Bool {
+  is_permitted(contest, agenda) and 0 <= survivor_of(contest, agenda) < limit
+}
+
+proof fn one_more_winner(contest: Contest, agendas: [List<Int>], goal: Int) {
+  require goal >= 0
+  claim agendas.count(agenda => is_won_below(contest, agenda, goal + 1))
+    == agendas.count(agenda => is_won_below(contest, agenda, goal))
+      + agendas.count(agenda => is_won_by(contest, agenda, goal))
+}
+
+// Each permitted agenda has exactly one winner.
+proof fn wins_add_up(contest: Contest) {
+  claim wins_below(contest, contest.size) == agendas_permitted(contest)
+
+  agendas = all_lists(contest.size, contest.size)
+  wins_below_add_up(contest, contest.size)
+  prove every agenda in agendas {
+    is_won_below(contest, agenda, contest.size) == is_permitted(contest, agenda)
+  } by {
+    if is_permitted(contest, agenda) { survivor_is_a_proposal(contest, agenda) }
+  }
+
+  count_same(
+    agendas,
+    agenda => is_won_below(contest, agenda, contest.size),
+    agenda => is_permitted(contest, agenda),
+  )
+}
+
+// A permitted agenda is counted from each of its starts.
+proof fn agenda_is_counted(contest: Contest, agenda: [Int], taken: Int) {
+  require is_permitted(contest, agenda), 0 <= taken <= agenda.size
+  decreases agenda.size - taken
+  claim wins_from(contest, agenda[..taken], survivor_of(contest, agenda)) > 0
+
+  goal = survivor_of(contest, agenda)
+  start = agenda[..taken]
+  if taken == agenda.size {
+    wins_from_whole(contest, agenda, goal)
+  } else {
+    agenda_is_counted(contest, agenda, taken + 1)
+    wins_split_by_next(contest, start, goal)
+    prove identical(start + [agenda[taken]], agenda[..taken + 1])
+    prove contest.has(agenda[taken])
+    term_is_within_sum(
+      contest.size,
+      agenda[taken],
+      next => wins_from(contest, start + [next], goal),
+    )
+  }
+}
+
+proof fn term_is_within_sum(limit: Int, at: Int, f: fn(Int) -> Int) {
+  require 0 <= at < limit, every i in 0..limit { f(i) >= 0 }
+  claim f(at) <= range_list(0, limit).sum(f)
+}
+
+proof fn winners_are_counted(contest: Contest) {
+  claim every agenda: [Int] {
+    if is_permitted(contest, agenda) {
+      contest.has(survivor_of(contest, agenda))
+        and agendas_won(contest, survivor_of(contest, agenda)) > 0
+    }
+  } by {
+    if is_permitted(contest, agenda) {
+      survivor_is_a_proposal(contest, agenda)
+      agenda_is_counted(contest, agenda, 0)
+      wins_from_nothing(contest, survivor_of(contest, agenda))
+    }
+  }
+}
