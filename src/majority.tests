@@ -1,0 +1,39 @@
+fn two_thirds(bound: Bound, base: Base) -> Majority {
+  Majority { bound, numerator: 2, denominator: 3, base }
+}
+
+test "a simple majority is more for than against" {
+  expect simple.is_met(Tally { in_favor: 1, against: 0, members: 9 })
+  expect not simple.is_met(Tally { in_favor: 4, against: 4, members: 9 })
+}
+
+test "exactly two thirds is at least two thirds, and no more" {
+  tally = Tally { in_favor: 6, against: 3, members: 9 }
+  expect two_thirds(:at_least, :votes_cast).is_met(tally)
+  expect not two_thirds(:more_than, :votes_cast).is_met(tally)
+}
+
+test "abstentions only count against a challenger in a share of all members" {
+  tally = Tally { in_favor: 4, against: 2, members: 9 }
+  expect two_thirds(:at_least, :votes_cast).is_met(tally)
+  expect not two_thirds(:at_least, :all_members).is_met(tally)
+}
+
+test "the survivor stays if everyone abstains" {
+  expect not two_thirds(:at_least, :votes_cast)
+    .is_met(Tally { in_favor: 0, against: 0, members: 9 })
+}
+
+test "the largest numbers are compared exactly" {
+  most = Int.max_value()
+  rule = Majority { bound: :more_than, numerator: most - 1, denominator: most, base: :all_members }
+  expect rule.is_met(Tally { in_favor: most, against: 0, members: most })
+  expect not rule.is_met(Tally { in_favor: most - 1, against: 1, members: most })
+}
+
+test "a majority is over half, and within reach" {
+  expect is_majority(:more_than, 1, 2) and is_majority(:at_least, 1, 1)
+  expect not is_majority(:at_least, 1, 2) and not is_majority(:more_than, 49, 100)
+  expect not is_majority(:more_than, 1, 1) and not is_majority(:at_least, 3, 2)
+  expect not is_majority(:at_least, 0, 0)
+}
