@@ -1,0 +1,115 @@
+// Reads the parts of a line: names, rankings, orders and majorities.
+import unicode
+import ./contest { max_proposals }
+import ./majority { Base, Bound, Majority, is_majority }
+import ./meeting { Names }
+import ./problem { Problem }
+
+// Leaves one space between words, and none at the ends.
+pub fn tidy(text: Str) -> Text { unicode.words(text).join(" ") }
+
+fn read_name(text: Str) -> Text {
+  name = tidy(text)
+  if name.is_empty() { fail Problem.blank_name }
+  name
+}
+
+fn is_before(word: Str) -> Bool { word.equals_no_case_ascii("before") }
+
+// The proposals, which are looked up by name in any case.
+pub type Proposals { pub readonly names: Names, numbers: Map<Text, Int> }
+
+// Reads "A, B, C".
+pub fn Proposals.read(text: Str) -> Proposals {
+  var names = List<Text>(), numbers = Map<Text, Int>()
+  for part in text.split(',') {
+    name = read_name(part)
+    if name.has('>') or name.has('=') or name.words().any(is_before) { fail Problem.bad_name(name) }
+    key = unicode.name_key(name)
+    if numbers.has(key) { fail Problem.repeated_proposal(name) }
+    numbers[key] = names.size
+    names.push(name)
+  }
+
+  if names.size > max_proposals { fail Problem.too_many_proposals(names.size) }
+  Proposals { names, numbers }
+}
+
+fn Proposals.find(self, text: Str) -> Int {
+  name = read_name(text)
+  @numbers.get(unicode.name_key(name)) else fail Problem.unknown_proposal(name)
+}
+
+fn Proposals.check_each_once(self, listed: [Int]) {
+  for at, proposal in listed {
+    if listed[..at].has(proposal) { fail Problem.repeated_proposal(@names[proposal]) }
+  }
+
+  var left_out = List<Text>()
+  for proposal, name in @names {
+    if not listed.has(proposal) { left_out.push(name) }
+  }
+
+  if not left_out.is_empty() { fail Problem.left_out(left_out) }
+}
+
+// Reads "A > B = C", and returns each proposal's place.
+pub fn Proposals.read_ranking(self, text: Str) -> [Int; max_proposals] {
+  var places = [0; max_proposals], listed = List<Int>()
+  for place, tied in text.split('>').list() {
+    for name in tied.split('=') {
+      proposal = @find(name)
+      places[proposal] = place
+      listed.push(proposal)
+    }
+  }
+
+  @check_each_once(listed)
+  places
+}
+
+// Reads "A before B, C before D", and returns its pairs: A and B, A and C, B and D, C and D.
+pub fn Proposals.read_order(self, text: Str) -> List<(Int, Int)> {
+  words = unicode.words(text)
+  var groups = List<Set<Int>>()
+  for part in words.split_where(word => is_before(word)) {
+    var group = Set<Int>()
+    for name in part.join(" ").split(',') { group.add(@find(name)) }
+    groups.push(group)
+  }
+
+  if groups.size < 2 { fail Problem.bad_order }
+  var pairs = List<(Int, Int)>()
+  for at in 1..groups.size {
+    for earlier in groups[at - 1] {
+      for later in groups[at] { pairs.push_unique((earlier, later)) }
+    }
+  }
+
+  pairs
+}
+
+// Reads "2/3" or "60%".
+fn read_share(text: Str) -> (Int, Int)? {
+  if text.strip_suffix("%") is some(percent) { return (try percent.to_int(), 100) }
+  (numerator, denominator) = text.cut('/')
+  (try numerator.to_int(), try (try denominator).to_int())
+}
+
+// Reads "simple", or a share with an optional bound before it and an optional base after it.
+pub fn read_majority(text: Str) -> Majority {
+  phrase = tidy(text).lower_ascii()
+  (amount, base_words) = phrase.cut_text(" of ")
+  base: Base = match base_words else "votes cast" {
+    "votes cast" | "the votes cast" => :votes_cast
+    "members" | "all members" => :all_members
+    else => fail Problem.bad_majority
+  }
+
+  if amount == "simple" { return Majority { ..majority.simple, base } }
+  bound: Bound = if amount.starts_with("more than ") { :more_than } else { :at_least }
+  share = amount.trim_prefix("{bound.words} ")
+  (numerator, denominator) = read_share(share) else fail Problem.bad_majority
+  if not is_majority(bound, numerator, denominator) { fail Problem.not_a_majority }
+  Majority { bound, numerator, denominator, base }
+}
