@@ -1,0 +1,101 @@
+// Reads the secretary's file, a line at a time. README.md describes the format.
+import graph
+import unicode
+import ./contest { Relation, no_pairs }
+import ./majority { Majority, Members }
+import ./meeting { Ballot, Meeting }
+import ./phrases { Proposals }
+import ./problem { Problem }
+
+// `line` is none if something is missing from the file as a whole.
+pub data Mistake { line: Int?, problem: Problem }
+
+// What the lines so far have said.
+type Draft {
+  proposals: Proposals? = none,
+  majority: Majority? = none,
+  precedes: Relation = no_pairs,
+  ballots: List<Ballot> = [],
+  members: Members = 0,
+  member_keys: Set<Text> = Set(),
+}
+
+fn Draft.known_proposals(self) -> read Proposals {
+  @proposals else fail Problem.proposals_not_first
+}
+
+fn Draft.add_ballot(edit self, members: Members, ranking: Str) {
+  places = @known_proposals().read_ranking(ranking)
+  @members = @members.checked_add(members) else fail Problem.bad_member_count
+  @ballots.push(Ballot { members, places })
+}
+
+// Refuses the line that makes the order impossible, so that some agenda is always permitted.
+fn Draft.add_order(edit self, text: Str) {
+  for (earlier, later) in @known_proposals().read_order(text) { @precedes[earlier][later] = true }
+  names = @known_proposals().names
+  order = graph.Graph.filled_by(names.size, (edges, earlier) => {
+    for later in 0..names.size {
+      if @precedes[earlier][later] { edges.add(later) }
+    }
+  })
+
+  _ = order.reverse_toposort() catch cycle {
+    fail Problem.circular_order((cycle.nodes + [cycle.nodes[0]]).map(proposal => names[proposal]))
+  }
+}
+
+fn Draft.add_line(edit self, bytes: [u8]) {
+  text = bytes.utf8() else fail Problem.not_utf8
+  line = unicode.trim(text)
+
+  // Comments are checked too, since a stray carriage return in one could hide a line.
+  for c in line.chars {
+    if c != '\t' and c.is_unsafe_to_print() { fail Problem.control_character }
+  }
+
+  if line.is_empty() or line.starts_with("#") { return }
+
+  (label, some(value)) = line.cut(':') else fail Problem.unknown_line
+  match unicode.words(unicode.name_key(label))[..] {
+    ["proposals"] => {
+      if @proposals is not none { fail Problem.repeated_line("proposals") }
+      @proposals = Proposals.read(value)
+    }
+    ["majority"] => {
+      if @majority is not none { fail Problem.repeated_line("majority") }
+      @majority = phrases.read_majority(value)
+    }
+    ["order"] => @add_order(value)
+    ["member"] => fail Problem.blank_name
+    ["member", ..] => {
+      name = unicode.words(label)[1..].join(" ")
+      if not @member_keys.add(unicode.name_key(name)) { fail Problem.repeated_member(name) }
+      @add_ballot(1, value)
+    }
+    [count, "member" | "members"] => {
+      members = count.to_int() else fail Problem.bad_member_count
+      if members < 1 { fail Problem.bad_member_count }
+      @add_ballot(members, value)
+    }
+    else => fail Problem.unknown_line
+  }
+}
+
+fn Draft.finish(take self) -> Meeting {
+  proposals = @proposals else fail Problem.missing_line("proposals")
+  rule = @majority else fail Problem.missing_line("majority")
+  if @ballots.is_empty() { fail Problem.no_rankings }
+  Meeting { proposals: proposals.names, majority: rule, ballots: @ballots, precedes: @precedes }
+}
+
+pub fn read(file: [u8]) -> Meeting {
+  contents = file.strip_prefix("\u{feff}") else file
+  var draft = Draft {}, line = 0
+  for bytes in contents.split('\n') {
+    line += 1
+    draft.add_line(bytes) catch problem { fail Mistake { line, problem } }
+  }
+
+  draft.finish() catch problem { fail Mistake { line: none, problem } }
+}

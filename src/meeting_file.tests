@@ -1,0 +1,84 @@
+import ./counting
+import ./majority { Tally }
+
+const heading = "proposals: A, B, C\nmajority: simple\n"
+
+const every_kind_of_line = """
+  # A comment.
+  Majority: 2/3
+  proposals: A, B, C
+
+  order: C before A
+  member Ann Lee: A > B = C
+  3 members: C > B > A
+  """
+
+fn mistake_in(file: [u8]) -> Text {
+  _ = read(file) catch mistake { return "{mistake.line else 0}: {mistake.problem.message()}" }
+
+  "no mistake"
+}
+
+test "reads every kind of line" {
+  meeting = read(every_kind_of_line)
+  expect meeting.proposals == ["A", "B", "C"]
+  expect meeting.majority.describe() == "at least 2/3 of the votes cast"
+  expect meeting.precedes[2][0] and not meeting.precedes[0][2]
+  expect meeting.tally(0, 1) == Tally { in_favor: 1, against: 3, members: 4 }
+  expect meeting.tally(1, 2) == Tally { in_favor: 0, against: 3, members: 4 }
+}
+
+test "a file saved on Windows reads the same" {
+  expect read("\u{feff}" + every_kind_of_line.replace("\n", "\r\n")) == read(every_kind_of_line)
+}
+
+test "what's missing or repeated is named" {
+  expect mistake_in("") == "0: there's no 'proposals:' line"
+  expect mistake_in("proposals: A\n1 member: A") == "0: there's no 'majority:' line"
+  expect mistake_in(heading) == "0: there are no rankings, such as 'member Ann: A > B'"
+  expect mistake_in(heading + "proposals: D") == "3: there's already a 'proposals:' line"
+  expect mistake_in(heading + "majority: 2/3") == "3: there's already a 'majority:' line"
+  expect mistake_in("1 member: A") == "1: the 'proposals:' line has to come before this one"
+}
+
+test "nobody votes twice" {
+  expect mistake_in(heading + "member Ann Lee: A > B > C\nMember ann  LEE: C > B > A")
+    == "4: 'ann LEE' already has a ranking"
+}
+
+test "a line that isn't understood is never skipped" {
+  line = each("Ann: A > B > C", "A > B > C", "ordre: A before B", "3: A > B > C", ":")
+  expect read(heading + line) fails Mistake { line: 3, problem: :unknown_line }
+}
+
+test "text that could hide a line or control the terminal is refused" {
+  expect read(heading + "# note\rorder: A before B") fails Mistake {
+    line: 3,
+    problem: :control_character,
+  }
+
+  expect read("proposals: A\u{1b}[2J") fails Mistake { line: 1, problem: :control_character }
+  expect read(concat([heading, [0xff]])) fails Mistake { line: 3, problem: :not_utf8 }
+}
+
+test "a number of members is positive, and the total fits" {
+  count = each("0", "-1", "two", "9223372036854775807", "9223372036854775808")
+  expect read(heading + "1 member: A > B > C\n{count} members: A > B > C") fails Mistake {
+    line: 4,
+    problem: :bad_member_count,
+  }
+}
+
+test "an impossible order is refused at the line that closes the loop" {
+  expect mistake_in(heading + "order: A before B before C\norder: C before A")
+    == "4: no agenda can have A before B before C before A"
+  expect mistake_in(heading + "order: B before B") == "3: no agenda can have B before B"
+}
+
+test "a damaged file is refused, or else permits an agenda" (position: u16, new_byte: u8?) {
+  var file = copy every_kind_of_line.bytes
+  at = Int(position) % file.size
+  if new_byte is some(byte) { file[at] = byte } else { file.truncate(at) }
+  meeting = read(file) catch _ { return }
+  expect counting.count(meeting.contest()).agendas > 0
+}
