@@ -1,0 +1,87 @@
+// Writes what the working group reads.
+import unicode
+import ./counting { Outcome }
+import ./meeting { Meeting }
+
+fn list_names(meeting: Meeting, proposals: [Int]) -> Text {
+  proposals.map(proposal => meeting.proposals[proposal]).join(", ")
+}
+
+fn verdict(meeting: Meeting, outcome: Outcome) -> Text {
+  if outcome.certain_winner() is some(winner) {
+    name = meeting.proposals[winner]
+    return "The result is independent of the agenda: {name} wins under every permitted agenda.\n"
+  }
+
+  "The agenda decides: {outcome.winners.size} proposals can win, depending on the order.\n"
+}
+
+// Repeats what was entered, so that the report can be read without the file.
+fn ground_rules(meeting: Meeting) -> Text {
+  var text = "Members: {meeting.members().with_commas()}\n"
+  text.add("To displace the survivor: {meeting.majority.describe()}\n")
+  for earlier, name in meeting.proposals {
+    later = List
+      .filled_by(meeting.proposals.size, proposal => proposal)
+      .filter(proposal => meeting.precedes[earlier][proposal])
+    if not later.is_empty() {
+      text.add("Required order: {name} before {list_names(meeting, later)}\n")
+    }
+  }
+
+  text
+}
+
+// A percentage that's never rounded to none or to all, since those would mean more than they say.
+fn share(part: Int, whole: Int) -> Text {
+  require 0 <= part <= whole, whole >= 1
+
+  tenths = part.mul_div(1000, whole, :half_even) else never
+  if tenths == 0 and part > 0 { return "<0.1%" }
+  if tenths == 1000 and part < whole { return ">99.9%" }
+  "{tenths / 10}.{tenths % 10}%"
+}
+
+// Most wins first, and then as they were entered.
+fn by_wins(outcome: Outcome) -> List<Int> {
+  List
+    .filled_by(outcome.wins.size, proposal => proposal)
+    .sorted_by(proposal => -outcome.wins[proposal])
+}
+
+fn counts(meeting: Meeting, outcome: Outcome) -> Text {
+  var rows: List<List<Text>> = [["Proposal", "Agendas won", "Share"]]
+  for proposal in by_wins(outcome) {
+    wins = outcome.wins[proposal]
+    rows.push([meeting.proposals[proposal], wins.with_commas(), share(wins, outcome.agendas)])
+  }
+
+  rows.push(["All permitted", outcome.agendas.with_commas()])
+  unicode.format_table(rows, [:left, :right, :right])
+}
+
+fn examples(meeting: Meeting, outcome: Outcome) -> Text {
+  var text = "Example agendas\n"
+  for proposal in by_wins(outcome) {
+    if outcome.examples[proposal] is some(agenda) {
+      text.add("  {meeting.proposals[proposal]} wins with: {list_names(meeting, agenda)}\n")
+    }
+  }
+
+  text
+}
+
+pub fn write(meeting: Meeting) -> Text {
+  outcome = counting.count(meeting.contest())
+  sections = [
+    verdict(meeting, outcome),
+    ground_rules(meeting),
+    counts(meeting, outcome),
+    examples(meeting, outcome),
+  ]
+  sections.join("\n")
+}
+
+expect share(1, 3) == "33.3%" and share(2, 3) == "66.7%"
+expect share(0, 5000) == "0.0%" and share(1, 5000) == "<0.1%"
+expect share(4999, 5000) == ">99.9%" and share(5000, 5000) == "100.0%"
