@@ -14,3 +14,19 @@ All permitted           12
 Example agendas
   CBOR wins with: JSON, Protobuf, CBOR, XML
   Protobuf wins with: JSON, CBOR, Protobuf, XML
+
+Why the order matters
+  No proposal can displace every rival.
+  In a circle, a proposal can win if its threat is knocked out before they meet.
+
+  Circle: Protobuf, JSON, CBOR
+    Protobuf displaces JSON, 6 to 2.
+    JSON displaces CBOR, 5 to 3.
+    CBOR displaces Protobuf, 5 to 3.
+
+Members who prefer the row to the column (* is enough to displace it)
+                 (1)  (2)  (3)  (4)
+  (1)  JSON       -    5*   2    5*
+  (2)  CBOR       3    -    5*   4*
+  (3)  Protobuf   6*   3    -    7*
+  (4)  XML        3    3    1    -

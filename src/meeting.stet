@@ -20,6 +20,13 @@ spec fn preferring(ballots: [Ballot], better: Int, worse: Int) -> Int {
   })
 }
 
+// The proposals' numbers, in the order that they were entered.
+pub fn Meeting.numbers(self) -> List<Int> { List.filled_by(@proposals.size, proposal => proposal) }
+
+pub fn Meeting.list_names(self, proposals: [Int]) -> Text {
+  proposals.map(proposal => @proposals[proposal]).join(", ")
+}
+
 pub fn Meeting.members(self) -> Int { @ballots.sum(ballot => ballot.members) }
 
 // The vote on whether `challenger` should displace `survivor`.

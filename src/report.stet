@@ -1,11 +1,8 @@
 // Writes what the working group reads.
 import unicode
 import ./counting { Outcome }
+import ./explanation
 import ./meeting { Meeting }
-
-fn list_names(meeting: Meeting, proposals: [Int]) -> Text {
-  proposals.map(proposal => meeting.proposals[proposal]).join(", ")
-}
 
 fn verdict(meeting: Meeting, outcome: Outcome) -> Text {
   if outcome.certain_winner() is some(winner) {
@@ -21,11 +18,9 @@ fn ground_rules(meeting: Meeting) -> Text {
   var text = "Members: {meeting.members().with_commas()}\n"
   text.add("To displace the survivor: {meeting.majority.describe()}\n")
   for earlier, name in meeting.proposals {
-    later = List
-      .filled_by(meeting.proposals.size, proposal => proposal)
-      .filter(proposal => meeting.precedes[earlier][proposal])
+    later = meeting.numbers().filter(proposal => meeting.precedes[earlier][proposal])
     if not later.is_empty() {
-      text.add("Required order: {name} before {list_names(meeting, later)}\n")
+      text.add("Required order: {name} before {meeting.list_names(later)}\n")
     }
   }
 
@@ -43,15 +38,13 @@ fn share(part: Int, whole: Int) -> Text {
 }
 
 // Most wins first, and then as they were entered.
-fn by_wins(outcome: Outcome) -> List<Int> {
-  List
-    .filled_by(outcome.wins.size, proposal => proposal)
-    .sorted_by(proposal => -outcome.wins[proposal])
+fn by_wins(meeting: Meeting, outcome: Outcome) -> List<Int> {
+  meeting.numbers().sorted_by(proposal => -outcome.wins[proposal])
 }
 
 fn counts(meeting: Meeting, outcome: Outcome) -> Text {
   var rows: List<List<Text>> = [["Proposal", "Agendas won", "Share"]]
-  for proposal in by_wins(outcome) {
+  for proposal in by_wins(meeting, outcome) {
     wins = outcome.wins[proposal]
     rows.push([meeting.proposals[proposal], wins.with_commas(), share(wins, outcome.agendas)])
   }
@@ -62,9 +55,9 @@ fn counts(meeting: Meeting, outcome: Outcome) -> Text {
 
 fn examples(meeting: Meeting, outcome: Outcome) -> Text {
   var text = "Example agendas\n"
-  for proposal in by_wins(outcome) {
+  for proposal in by_wins(meeting, outcome) {
     if outcome.examples[proposal] is some(agenda) {
-      text.add("  {meeting.proposals[proposal]} wins with: {list_names(meeting, agenda)}\n")
+      text.add("  {meeting.proposals[proposal]} wins with: {meeting.list_names(agenda)}\n")
     }
   }
 
@@ -72,12 +65,15 @@ fn examples(meeting: Meeting, outcome: Outcome) -> Text {
 }
 
 pub fn write(meeting: Meeting) -> Text {
-  outcome = counting.count(meeting.contest())
+  contest = meeting.contest()
+  outcome = counting.count(contest)
   sections = [
     verdict(meeting, outcome),
     ground_rules(meeting),
     counts(meeting, outcome),
     examples(meeting, outcome),
+    explanation.why(meeting, contest, outcome),
+    explanation.head_to_head(meeting, contest),
   ]
   sections.join("\n")
 }
