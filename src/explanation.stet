@@ -5,16 +5,10 @@ import ./contest { Contest }
 import ./counting { Outcome }
 import ./meeting { Meeting }
 
-// The members who prefer the first, and those who prefer the second.
-fn score(meeting: Meeting, first: Int, second: Int) -> Text {
-  tally = meeting.tally(first, second)
-  "{tally.in_favor.with_commas()} to {tally.against.with_commas()}"
-}
-
 // One step of a circle, where `second` can't displace `first`.
 fn step(meeting: Meeting, contest: Contest, first: Int, second: Int) -> Text {
   (one, other) = (meeting.proposals[first], meeting.proposals[second])
-  votes = score(meeting, first, second)
+  votes = meeting.tally(first, second).describe()
   if contest.displaces[first][second] { return "    {one} displaces {other}, {votes}.\n" }
   "    {one} and {other} split {votes}, so neither displaces the other.\n"
 }

@@ -1,10 +1,11 @@
-// agenda [FILE]
+// agenda [FILE] [--replay AGENDA]
 //
 // Reads a meeting's file, and reports whether the order of voting would settle the outcome.
 import cli
 import io
 import system
 import ./meeting_file
+import ./replay
 import ./report
 
 // Counts the voting orders that each proposal would win. FILE, or standard input, has lines like:
@@ -14,9 +15,12 @@ import ./report
 //   member Ann: A > B > C
 //   3 members: C > A = B
 // A majority may also be a share, as in "2/3" or "more than 60% of all members".
-data Options { file: cli.FileOrDash? }
+data Options {
+  file: cli.FileOrDash?,
+  replay: Text?,  // show the votes of one agenda instead, such as "B, A, C"
+}
 
-Options is cli.Cli { file as "FILE" }
+Options is cli.Cli { file as "FILE", replay as "--replay AGENDA" }
 
 // The ways that a run can fail. Each one holds the message for the user.
 type Failure = mistake(Text) | read_failed(Text) | write_failed(Text)
@@ -31,7 +35,14 @@ fn run(options: Options) {
     fail Failure.mistake("{place}{mistake.problem.message()}")
   }
 
-  output = report.write(meeting)
+  output = if options.replay is some(agenda) {
+    replay.write(meeting, agenda) catch problem {
+      fail Failure.mistake("--replay: {problem.message()}")
+    }
+  } else {
+    report.write(meeting)
+  }
+
   io.with_stdout(add => add(output)) catch e {
     fail Failure.write_failed("the output is incomplete: {e.text()}")
   }

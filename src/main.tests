@@ -20,6 +20,43 @@ test "reports on a file, or on standard input" with scenarios {
   })
 }
 
+test "replays an agenda vote by vote" with scenarios {
+  with_tool(() => {
+    expect run_command("in --replay json,protobuf,cbor,xml") == CommandResult {
+      stdout: """
+        To displace the survivor: more than 1/2 of the votes cast
+
+        JSON opens.
+        Protobuf displaces JSON, 6 to 2.
+        CBOR displaces Protobuf, 5 to 3.
+        XML fails to displace CBOR, 3 to 4.
+        CBOR wins.
+
+        """,
+    }
+  })
+}
+
+fn expect_replay_refused(agenda: Str, reason: Str) {
+  expect run_command("in --replay {agenda}")
+    == CommandResult { exit_code: 1, stderr: "agenda: --replay: {reason}\n" }
+}
+
+test "only a whole, permitted agenda is replayed" with scenarios {
+  with_tool(() => {
+    expect_replay_refused(
+      "CBOR,XML,JSON,Protobuf",
+      "this agenda isn't permitted: JSON must come before CBOR",
+    )
+    expect_replay_refused(
+      "JSON,CBOR,XML",
+      "every proposal has to be listed, and this leaves out Protobuf",
+    )
+    expect_replay_refused("JSON,CBOR,XML,XML", "'XML' is listed twice")
+    expect_replay_refused("JSON,YAML", "'YAML' isn't one of the proposals")
+  })
+}
+
 test "a mistake in the file exits with 1, and prints no report" with scenarios {
   with_tool(() => {
     expect run_command("", input: "proposals: A, B\nmember Ann: A > C")

@@ -6,6 +6,8 @@ pub type Members = Int where it >= 0
 pub data Tally { in_favor: Members, against: Members, members: Members }
   where in_favor <= members - against
 
+pub fn Tally.describe(self) -> Text { "{@in_favor.with_commas()} to {@against.with_commas()}" }
+
 pub table Bound | words: Str {
   more_than     | "more than"
   at_least      | "at least"

@@ -1,4 +1,4 @@
-// Reads the parts of a line: names, rankings, orders and majorities.
+// Reads the parts of a line: names, rankings, agendas, orders and majorities.
 import unicode
 import ./contest { max_proposals }
 import ./majority { Base, Bound, Majority, is_majority }
@@ -6,7 +6,7 @@ import ./meeting { Names }
 import ./problem { Problem }
 
 // Leaves one space between words, and none at the ends.
-pub fn tidy(text: Str) -> Text { unicode.words(text).join(" ") }
+fn tidy(text: Str) -> Text { unicode.words(text).join(" ") }
 
 fn read_name(text: Str) -> Text {
   name = tidy(text)
@@ -19,20 +19,28 @@ fn is_before(word: Str) -> Bool { word.equals_no_case_ascii("before") }
 // The proposals, which are looked up by name in any case.
 pub type Proposals { pub readonly names: Names, numbers: Map<Text, Int> }
 
+pub fn Proposals.of(names: Names) -> Proposals {
+  var numbers = Map<Text, Int>()
+  for proposal, name in names {
+    key = unicode.name_key(name)
+    if numbers.has(key) { fail Problem.repeated_proposal(name) }
+    numbers[key] = proposal
+  }
+
+  Proposals { names, numbers }
+}
+
 // Reads "A, B, C".
 pub fn Proposals.read(text: Str) -> Proposals {
-  var names = List<Text>(), numbers = Map<Text, Int>()
+  var names = List<Text>()
   for part in text.split(',') {
     name = read_name(part)
     if name.has('>') or name.has('=') or name.words().any(is_before) { fail Problem.bad_name(name) }
-    key = unicode.name_key(name)
-    if numbers.has(key) { fail Problem.repeated_proposal(name) }
-    numbers[key] = names.size
     names.push(name)
   }
 
   if names.size > max_proposals { fail Problem.too_many_proposals(names.size) }
-  Proposals { names, numbers }
+  Proposals.of(names)
 }
 
 fn Proposals.find(self, text: Str) -> Int {
@@ -51,6 +59,14 @@ fn Proposals.check_each_once(self, listed: [Int]) {
   }
 
   if not left_out.is_empty() { fail Problem.left_out(left_out) }
+}
+
+// Reads "B, A, C", which has to list every proposal once.
+pub fn Proposals.read_agenda(self, text: Str) -> List<Int> {
+  var agenda = List<Int>()
+  for name in text.split(',') { agenda.push(@find(name)) }
+  @check_each_once(agenda)
+  agenda
 }
 
 // Reads "A > B = C", and returns each proposal's place.

@@ -21,6 +21,7 @@ pub type Problem =
   | not_a_majority
   | bad_order
   | circular_order(List<Text>)
+  | out_of_order(Text, Text)
 
 pub fn Problem.message(self) -> Text {
   match self {
@@ -43,5 +44,7 @@ pub fn Problem.message(self) -> Text {
     :not_a_majority => "a majority has to be over half, and no more than everyone"
     :bad_order => "expected an order such as 'A before B'"
     :circular_order(names) => "no agenda can have {names.join(" before ")}"
+    :out_of_order(earlier, later) =>
+      "this agenda isn't permitted: {earlier} must come before {later}"
   }
 }
