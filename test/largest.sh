@@ -1,0 +1,32 @@
+#!/bin/sh
+# Runs fifteen proposals and 15,000 members through the built program, and replays every example.
+set -eu
+
+# The rankings are the rotations of one list, so by symmetry each proposal wins 14! agendas.
+awk 'BEGIN {
+  printf "proposals: P0"
+  for (p = 1; p < 15; p++) printf ", P%d", p
+  print "\nmajority: simple"
+  for (m = 0; m < 15000; m++) {
+    printf "member %d: P%d", m, m % 15
+    for (p = 1; p < 15; p++) printf " > P%d", (m + p) % 15
+    print ""
+  }
+}' > in
+
+"$PROGRAM" in > out
+grep -q '^The agenda decides: 15 proposals can win' out
+grep -q '^All permitted  *1,307,674,368,000$' out
+test "$(grep -c '^P[0-9]*  *87,178,291,200  *6.7%$' out)" = 15
+
+sed -n 's/^  \(P[0-9]*\) wins with: /\1 /p' out > examples
+test "$(wc -l < examples)" -eq 15
+while read -r winner agenda; do
+  "$PROGRAM" in --replay "$agenda" > minutes
+  test "$(tail -n 1 minutes)" = "$winner wins."
+done < examples
+
+# A chain of three leaves one agenda in six, and a separate pair halves that.
+printf 'order: P3 before P9 before P1\norder: P14 before P0\n' >> in
+"$PROGRAM" in > out
+grep -q '^All permitted  *108,972,864,000$' out
