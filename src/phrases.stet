@@ -84,7 +84,7 @@ pub fn Proposals.read_ranking(self, text: Str) -> [Int; max_proposals] {
   places
 }
 
-// Reads "A before B, C before D", and returns its pairs: A and B, A and C, B and D, C and D.
+// Reads "A before B before C, D", and returns its pairs: A and B, B and C, B and D.
 pub fn Proposals.read_order(self, text: Str) -> List<(Int, Int)> {
   words = unicode.words(text)
   var groups = List<Set<Int>>()
@@ -95,6 +95,10 @@ pub fn Proposals.read_order(self, text: Str) -> List<(Int, Int)> {
   }
 
   if groups.size < 2 { fail Problem.bad_order }
+
+  // "A before B, C before D" could be one chain or two separate rules.
+  if groups[1..groups.size - 1].any(group => group.size > 1) { fail Problem.ambiguous_order }
+
   var pairs = List<(Int, Int)>()
   for at in 1..groups.size {
     for earlier in groups[at - 1] {

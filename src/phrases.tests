@@ -37,6 +37,10 @@ test "an order is a chain of groups" {
   expect abc().read_order("before A before B") fails :blank_name
 }
 
+test "an order that could be read in two ways is refused" {
+  expect Proposals.read("A, B, C, D").read_order("A before B, C before D") fails :ambiguous_order
+}
+
 test "the ways to write a majority" {
   expect read_majority(" Simple ") == majority.simple
   expect read_majority("simple of members").describe() == "more than 1/2 of all members"

@@ -20,6 +20,7 @@ pub type Problem =
   | bad_majority
   | not_a_majority
   | bad_order
+  | ambiguous_order
   | circular_order(List<Text>)
   | out_of_order(Text, Text)
 
@@ -43,6 +44,7 @@ pub fn Problem.message(self) -> Text {
     :bad_majority => "expected a majority such as 'simple', '2/3' or 'more than 60% of all members'"
     :not_a_majority => "a majority has to be over half, and no more than everyone"
     :bad_order => "expected an order such as 'A before B'"
+    :ambiguous_order => "this could be one chain or several, so give each 'before' its own line"
     :circular_order(names) => "no agenda can have {names.join(" before ")}"
     :out_of_order(earlier, later) =>
       "this agenda isn't permitted: {earlier} must come before {later}"
