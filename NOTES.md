@@ -26,3 +26,18 @@
 6. When order matters, every possible winner is in a circle or a standoff that is shown, and every
    step of those is true of the members' rankings.
 7. A file with a mistake in it is refused with the reason, and is never counted on a guess.
+
+## Other rules that a user would notice
+- Keywords and names match in any case and spacing. The report spells names as `proposals:` does.
+- A named member may have only one ranking. There has to be at least one ranking.
+- A vote in which everyone abstains keeps the survivor.
+- A percentage is a whole number. Two thirds is written `2/3`.
+- Required orders that contradict each other are refused, so at least one agenda is permitted.
+- `order: A before B, C before D` is refused, since it could be one chain or two rules.
+- A line with a control character other than a tab is refused, even if it's a comment.
+- The example is the winner's first agenda in dictionary order, taking proposals as they were listed.
+- Proposals are shown with most wins first, and ties as they were listed.
+- A share that would round to none or to all, and isn't, is shown as `<0.1%` or `>99.9%`.
+- Not every circle is shown, only enough to link all the possible winners. Circles whose every step
+  is decisive come first, and then shorter ones. A circle may include a proposal that can't win.
+- If the result is independent of the agenda only because of the required order, the report says so.
