@@ -115,7 +115,6 @@ fn find_example(contest: Contest, ways: [Row], goal: ProofOnly<Int>) -> List<Int
 
     challenger = first_challenger(contest, ways, waiting, survivor)
     proof take_next(contest, agenda, waiting, challenger)
-    proof one_more_vote(contest, agenda, challenger)
     agenda.push(challenger)
     waiting = without(waiting, challenger)
     survivor = contest.vote(survivor, challenger)
@@ -192,7 +191,6 @@ pub fn count(contest: Contest) -> Outcome {
     invariant wins.size == goal and examples.size == goal
     invariant every done in 0..goal { wins[done] == agendas_won(contest, done) }
     invariant every done in 0..goal { is_example(contest, examples[done], done) }
-    invariant wins.sum() == wins_below(contest, goal)
     invariant every other: Int {
       winners.has(other) == (0 <= other < goal and agendas_won(contest, other) > 0)
     }
@@ -202,9 +200,6 @@ pub fn count(contest: Contest) -> Outcome {
     invariant if winners.size > 1 {
       every done in 0..goal { agendas_won(contest, done) < wins.sum() }
     }
-
-    invariant wins.sum() >= winners.size
-    invariant every done in 0..goal { agendas_won(contest, done) <= wins.sum() }
 
     ways = ways_to_win(contest, goal)
     won = count_wins(contest, ways, proof_only(goal))

@@ -54,24 +54,11 @@ proof fn wins_from_nothing(contest: Contest, goal: Int) {
   claim wins_from(contest, [], goal) == agendas_won(contest, goal)
 }
 
-proof fn wins_from_whole(contest: Contest, agenda: [Int], goal: Int) {
-  require agenda.size >= contest.size
-  claim wins_from(contest, agenda, goal) == Int(is_won_by(contest, agenda, goal))
-}
-
-proof fn count_with_first(lists: [List<Int>], first: Int, f: fn([Int]) -> Bool) {
-  claim lists.map(rest => [first] + rest).count(list => f(list))
-    == lists.count(rest => f([first] + rest))
-}
-
 proof fn count_by_first(firsts: [Int], lists: [List<Int>], f: fn([Int]) -> Bool) {
   claim firsts.flat_map(first => lists.map(rest => [first] + rest)).count(list => f(list))
     == firsts.sum(first => lists.count(rest => f([first] + rest)))
 
-  if firsts.last() is some(last) {
-    count_by_first(firsts[..firsts.size - 1], lists, f)
-    count_with_first(lists, last, f)
-  }
+  if firsts.last() is some(last) { count_by_first(firsts[..firsts.size - 1], lists, f) }
 }
 
 proof fn wins_split_by_next(contest: Contest, start: [Int], goal: Int) {
@@ -85,16 +72,6 @@ proof fn wins_split_by_next(contest: Contest, start: [Int], goal: Int) {
     shorter,
     rest => is_won_by(contest, start + rest, goal),
   )
-  prove every next in 0..contest.size {
-    wins_from(contest, start + [next], goal)
-      == shorter.count(rest => is_won_by(contest, start + ([next] + rest), goal))
-  } by {
-    count_same(
-      shorter,
-      rest => is_won_by(contest, start + [next] + rest, goal),
-      rest => is_won_by(contest, start + ([next] + rest), goal),
-    )
-  }
 }
 
 // `start` breaks no rule, and `waiting` has just the proposals that aren't in it.
@@ -122,13 +99,6 @@ proof fn taking_clears_one_bit(waiting: Waiting, proposal: Int) {
 proof fn one_more_in_order(contest: Contest, start: [Int], next: Int) {
   claim is_in_order(contest, start + [next])
     == (is_in_order(contest, start) and may_follow(contest, start, next))
-
-  prove every at in 0..=start.size { identical((start + [next])[..at], start[..at]) }
-}
-
-proof fn one_more_vote(contest: Contest, start: [Int], next: Int) {
-  require start.size > 0, contest.has(next), contest.has(survivor_of(contest, start))
-  claim survivor_of(contest, start + [next]) == contest.vote(survivor_of(contest, start), next)
 }
 
 proof fn take_next(contest: Contest, start: [Int], waiting: Waiting, next: Int) {
@@ -146,18 +116,6 @@ proof fn take_next(contest: Contest, start: [Int], waiting: Waiting, next: Int) 
 proof fn broken_start_wins_nothing(contest: Contest, start: [Int], goal: Int) {
   require not is_in_order(contest, start)
   claim wins_from(contest, start, goal) == 0
-
-  prove every rest in all_lists(contest.size, contest.size - start.size) {
-    not is_in_order(contest, start + rest)
-  } by {
-    start_is_in_order(contest, start, rest)
-  }
-}
-
-proof fn start_is_in_order(contest: Contest, start: [Int], rest: [Int]) {
-  claim if is_in_order(contest, start + rest) { is_in_order(contest, start) }
-
-  prove every at in 0..=start.size { identical((start + rest)[..at], start[..at]) }
 }
 
 // The heart of it: all that matters about a start is who is waiting and who has survived.
@@ -167,9 +125,7 @@ proof fn state_counts_agendas(contest: Contest, start: [Int], waiting: Waiting, 
   claim finishes(contest, waiting, survivor_of(contest, start), goal)
     == wins_from(contest, start, goal)
 
-  if waiting == 0 {
-    wins_from_whole(contest, start, goal)
-  } else {
+  if waiting != 0 {
     wins_split_by_next(contest, start, goal)
     state_counts_agendas_below(contest, start, waiting, goal, contest.size)
   }
@@ -194,7 +150,6 @@ proof fn state_counts_agendas_below(
     take_next(contest, start, waiting, next)
     if can_take(contest, waiting, next) {
       taking_clears_one_bit(waiting, next)
-      one_more_vote(contest, start, next)
       state_counts_agendas(contest, start + [next], without(waiting, next), goal)
     } else {
       broken_start_wins_nothing(contest, start + [next], goal)
@@ -211,12 +166,9 @@ proof fn opening_counts_agendas(contest: Contest, first: Int, goal: Int) {
     }
 
   all = everyone(contest)
-  everyone_waits_at_first(contest)
   take_next(contest, [], all, first)
   if can_take(contest, all, first) {
     state_counts_agendas(contest, [first], without(all, first), goal)
-  } else {
-    broken_start_wins_nothing(contest, [first], goal)
   }
 }
 
@@ -227,15 +179,6 @@ spec fn wins_below(contest: Contest, limit: Int) -> Int {
 proof fn survivor_is_a_proposal(contest: Contest, agenda: [Int]) {
   require is_permitted(contest, agenda)
   claim contest.has(survivor_of(contest, agenda))
-
-  prove contest.has(agenda[0])
-
-  first_proposal_is_enough(contest, agenda)
-}
-
-proof fn first_proposal_is_enough(contest: Contest, order: [Int]) {
-  require order.size > 0, contest.has(order[0])
-  claim contest.has(survivor_of(contest, order))
 }
 
 proof fn wins_below_add_up(contest: Contest, limit: Int) {
@@ -271,12 +214,6 @@ proof fn wins_add_up(contest: Contest) {
   } by {
     if is_permitted(contest, agenda) { survivor_is_a_proposal(contest, agenda) }
   }
-
-  count_same(
-    agendas,
-    agenda => is_won_below(contest, agenda, contest.size),
-    agenda => is_permitted(contest, agenda),
-  )
 }
 
 // A permitted agenda is counted from each of its starts.
@@ -287,13 +224,9 @@ proof fn agenda_is_counted(contest: Contest, agenda: [Int], taken: Int) {
 
   goal = survivor_of(contest, agenda)
   start = agenda[..taken]
-  if taken == agenda.size {
-    wins_from_whole(contest, agenda, goal)
-  } else {
+  if taken < agenda.size {
     agenda_is_counted(contest, agenda, taken + 1)
     wins_split_by_next(contest, start, goal)
-    prove identical(start + [agenda[taken]], agenda[..taken + 1])
-    prove contest.has(agenda[taken])
     term_is_within_sum(
       contest.size,
       agenda[taken],
@@ -317,7 +250,6 @@ proof fn winners_are_counted(contest: Contest) {
     if is_permitted(contest, agenda) {
       survivor_is_a_proposal(contest, agenda)
       agenda_is_counted(contest, agenda, 0)
-      wins_from_nothing(contest, survivor_of(contest, agenda))
     }
   }
 }
