@@ -1,119 +1,114 @@
-// Checks what's printed against a model that starts from the same rankings, holds every meeting
-// vote by vote, and calls none of the program's code.
-import random
+// Checks each section of the printed report against the model.
 import ./meeting_file
+import ./model { Group, Rule, letters, names, random_group }
 import ./replay
-import ./samples { all_orders }
 
-const letters = ["A", "B", "C", "D", "E"]
+fn expected_verdict(winners: [Int]) -> Text {
+  if winners is [winner] {
+    name = letters[winner]
+    return "The result is independent of the agenda: {name} wins under every permitted agenda."
+  }
 
-table Rule     | text: Str {
-  simple       | "simple"
-  two_thirds   | "2/3"
-  over_sixty   | "more than 60%"
-  most_members | "simple of all members"
-  unanimous    | "100%"
+  "The agenda decides: {winners.size} proposals can win, depending on the order."
 }
 
-table carries(rule: Rule, yes: Int, no: Int, members: Int) -> Bool {
-  :simple       | _ | _ | _ => yes > no
-  :two_thirds   | _ | _ | _ => yes > 0 and yes >= 2 * no
-  :over_sixty   | _ | _ | _ => 2 * yes > 3 * no
-  :most_members | _ | _ | _ => 2 * yes > members
-  :unanimous    | _ | _ | _ => yes > 0 and no == 0
-}
-
-type Group {
-  size: Int,
-  rule: Rule,
-  scores: List<List<Int>>,  // Each member's liking for each proposal. Higher is better.
-  required: List<(Int, Int)>,
-}
-
-fn random_group(size: Int, rule: Rule, seed: u32) -> Group {
-  var rng = random.new(seed), required = List<(Int, Int)>()
-  var one_permitted = List.filled_by(size, proposal => proposal)
-  rng.shuffle(edit one_permitted)
-  for at, later in one_permitted {
-    for earlier in one_permitted[..at] {
-      if rng.below(5) == 0 { required.push((earlier, later)) }
+fn expected_ground_rules(group: Group) -> List<Text> {
+  var lines: List<Text> = [
+    "Members: {group.members().with_commas()}",
+    "To displace the survivor: {group.rule.printed}",
+  ]
+  for earlier in group.proposals() {
+    later = group.proposals().filter(proposal => group.required.has((earlier, proposal)))
+    if later.size > 0 {
+      lines.push("Required order: {letters[earlier]} before {names(later)}")
     }
   }
 
-  scores = List.filled_by(1 + rng.below(7), _ => List.filled_by(size, _ => Int(rng.below(8))))
-  Group { size, rule, scores, required }
+  lines
 }
 
-fn Group.file(self) -> Text {
-  var file = "proposals: {letters[..@size].join(", ")}\nmajority: {@rule.text}\n"
-  for (earlier, later) in @required {
-    file.add("order: {letters[earlier]} before {letters[later]}\n")
+fn expected_share(part: Int, whole: Int) -> Text {
+  var tenths = 1000 * part / whole
+  twice_the_rest = 2 * (1000 * part % whole)
+  if twice_the_rest > whole or twice_the_rest == whole and tenths % 2 == 1 { tenths += 1 }
+  if tenths == 0 and part != 0 { return "<0.1%" }
+  if tenths == 1000 and part != whole { return ">99.9%" }
+  "{(F64(tenths) / 10.0).to_fixed(1)}%"
+}
+
+// Most wins first, and ties as they were listed.
+fn expected_ranks(wins: [Int]) -> List<Int> {
+  var ranked = List.filled(wins.size, 0)
+  for proposal, won in wins {
+    ahead = wins.count(other => other > won) + wins[..proposal].count(other => other == won)
+    ranked[ahead] = proposal
   }
 
-  for member, scores in @scores {
-    best_first =
-      List.filled_by(@size, proposal => proposal).sorted_by(proposal => -scores[proposal])
-    file.add("member {member}: {letters[best_first[0]]}")
-    for at in 1..@size {
-      sign = if scores[best_first[at]] == scores[best_first[at - 1]] { "=" } else { ">" }
-      file.add(" {sign} {letters[best_first[at]]}")
+  ranked
+}
+
+fn expected_counts(wins: [Int]) -> List<Text> {
+  var lines: List<Text> = ["Proposal Agendas won Share"]
+  for proposal in expected_ranks(wins) {
+    won = wins[proposal]
+    lines.push("{letters[proposal]} {won.with_commas()} {expected_share(won, wins.sum())}")
+  }
+
+  lines + ["All permitted {wins.sum().with_commas()}"]
+}
+
+fn expected_grid(group: Group) -> List<Text> {
+  var lines: List<Text> = [
+    "Members who prefer the row to the column (* is enough to displace it)",
+    group.proposals().map(column => "({column + 1})").join(" "),
+  ]
+  for row in group.proposals() {
+    var line = "({row + 1}) {letters[row]}"
+    for column in group.proposals() {
+      line.add(if row == column { " -" } else { " {group.preferring(row, column).with_commas()}" })
+      if group.displaces(row, column) { line.add("*") }
     }
 
-    file.add("\n")
+    lines.push(line)
   }
 
-  file
+  lines
 }
 
-fn Group.permits(self, agenda: [Int]) -> Bool {
-  @required.all(
-    ((earlier, later)) => agenda[..agenda.find(later) else panic("it lists them all")].has(earlier)
-  )
+// A table's lines without their padding, which the sample in examples/ checks.
+fn unpadded(section: Str) -> List<Text> {
+  section.lines().map(line => line.words().list().join(" "))
 }
 
-fn Group.winner(self, agenda: [Int]) -> Int {
-  var survivor = agenda[0]
-  for challenger in agenda[1..] {
-    yes = @scores.count(scores => scores[challenger] > scores[survivor])
-    no = @scores.count(scores => scores[challenger] < scores[survivor])
-    if carries(@rule, yes, no, @scores.size) { survivor = challenger }
-  }
-
-  survivor
-}
-
-fn rest_of_line(report: Str, start: Str) -> Text? {
-  line = try report.lines().first_where(line => line.starts_with(start))
-  line.trim_prefix(start).trim()
-}
-
-type FewProposals = Int where 1 <= it <= 5
-
-test "the report agrees with holding every meeting" (size: FewProposals, rule: Rule, seed: u32) {
-  group = random_group(size, rule, seed)
-  agendas = all_orders(size).filter(agenda => group.permits(agenda))
+fn expect_same_as_model(group: Group) {
+  won = group.agendas_by_winner()
+  wins = won.map(agendas => agendas.size)
+  winners = group.proposals().filter(proposal => wins[proposal] > 0)
   entered = meeting_file.read(group.file())
   report = write(entered)
-  expect rest_of_line(report, "All permitted") == "{agendas.size}"
+  sections = report.split_text("\n\n")
+  expect sections[0] == expected_verdict(winners)
+  expect sections[1] == expected_ground_rules(group).join("\n")
+  expect unpadded(sections[2]) == expected_counts(wins)
+  expect unpadded(sections[sections.size - 1]) == expected_grid(group)
 
-  var winners = List<Str>()
-  for proposal, name in letters[..size] {
-    won = agendas.filter(agenda => group.winner(agenda) == proposal)
-    row = rest_of_line(report, "{name}  ") else panic("every proposal has a row")
-    expect row.starts_with("{won.size} ")
-
-    example = rest_of_line(report, "  {name} wins with:")
-    expect example == won.first().map(agenda => agenda.map(item => letters[item]).join(", "))
-    if example is some(agenda) {
-      expect replay.write(entered, agenda).ends_with("\n{name} wins.\n")
-      winners.push(name)
-    }
+  var examples = "Example agendas"
+  for proposal in expected_ranks(wins) {
+    example = won[proposal].first() else continue
+    examples.add("\n  {letters[proposal]} wins with: {names(example)}")
+    expect replay.write(entered, names(example)).ends_with("\n{letters[proposal]} wins.\n")
   }
 
-  expect report.lines()[0]
-    == if winners.size == 1 {
-      "The result is independent of the agenda: {winners[0]} wins under every permitted agenda."
-    } else {
-      "The agenda decides: {winners.size} proposals can win, depending on the order."
-    }
+  expect sections[3] == examples
+}
+
+type FewProposals = Int where 1 <= it <= 6
+
+test "the report agrees with holding every meeting" (size: FewProposals, rule: Rule, seed: u32) {
+  expect_same_as_model(random_group(size, rule, seed))
+}
+
+test "the report agrees with holding every meeting, at each size up to fifteen" {
+  size = each(7..=15)
+  expect_same_as_model(random_group(size, Rule.all[size % Rule.all.size], u32(size)))
 }

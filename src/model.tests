@@ -1,0 +1,147 @@
+// A slow model of a working group. It starts from the members' likings, holds every meeting vote by
+// vote, and calls none of the program's code.
+import random
+
+pub const letters = ["A", "B", "C", "D", "E", "F", "G", "H", "I", "J", "K", "L", "M", "N", "O"]
+
+pub table Rule | text: Str                 | printed: Str {
+  simple       | "simple"                  | "more than 1/2 of the votes cast"
+  two_thirds   | "2/3"                     | "at least 2/3 of the votes cast"
+  over_sixty   | "more than 60%"           | "more than 60% of the votes cast"
+  most_members | "simple of all members"   | "more than 1/2 of all members"
+  three_fifths | "at least 3/5 of members" | "at least 3/5 of all members"
+  unanimous    | "100%"                    | "at least 100% of the votes cast"
+}
+
+table carries(rule: Rule, yes: Int, no: Int, members: Int) -> Bool {
+  :simple       | _ | _ | _ => yes > no
+  :two_thirds   | _ | _ | _ => yes > 0 and yes >= 2 * no
+  :over_sixty   | _ | _ | _ => 2 * yes > 3 * no
+  :most_members | _ | _ | _ => 2 * yes > members
+  :three_fifths | _ | _ | _ => 5 * yes >= 3 * members
+  :unanimous    | _ | _ | _ => yes > 0 and no == 0
+}
+
+// Members who think alike, and their liking for each proposal. Higher is better.
+pub data Faction { members: Int, scores: List<Int> }
+
+pub data Group { size: Int, rule: Rule, factions: List<Faction>, required: List<(Int, Int)> }
+
+// How many proposals can come anywhere in a chain of the rest, and leave under 2,000 agendas.
+table loose_proposals(size: Int) -> Int {
+  0..=6  => size
+  7..=8  => 4
+  9..=13 => 3
+  else   => 2
+}
+
+fn random_order(size: Int, edit rng: random.Rng) -> List<(Int, Int)> {
+  var one_permitted = List.filled_by(size, proposal => proposal), required = List<(Int, Int)>()
+  rng.shuffle(edit one_permitted)
+  for at in 1..size - loose_proposals(size) {
+    required.push((one_permitted[at - 1], one_permitted[at]))
+  }
+
+  if rng.below(3) == 0 { return required }
+  for at, later in one_permitted {
+    for earlier in one_permitted[..at] {
+      if rng.below(max(size, 5)) == 0 { required.push((earlier, later)) }
+    }
+  }
+
+  required
+}
+
+pub fn random_group(size: Int, rule: Rule, seed: u32) -> Group {
+  var rng = random.new(seed), factions = List<Faction>()
+  scale = if rng.below(8) == 0 { 1000 } else { 1 }
+
+  // Rankings that are rotations of each other make circles, which chance alone seldom does.
+  is_rotated = rng.below(2) == 0
+  for faction in 0..1 + rng.below(8) {
+    scores = List.filled_by(size, proposal => {
+      if is_rotated { (proposal + faction) % size } else { Int(rng.below(size + 3)) }
+    })
+
+    factions.push(Faction { members: scale * (if rng.below(4) == 0 { 2 } else { 1 }), scores })
+  }
+
+  Group { size, rule, factions, required: random_order(size, edit rng) }
+}
+
+pub fn names(proposals: [Int]) -> Text { proposals.map(proposal => letters[proposal]).join(", ") }
+
+pub fn Group.proposals(self) -> List<Int> { List.filled_by(@size, proposal => proposal) }
+
+pub fn Group.file(self) -> Text {
+  var file = "proposals: {names(@proposals())}\nmajority: {@rule.text}\n"
+  for (earlier, later) in @required {
+    file.add("order: {letters[earlier]} before {letters[later]}\n")
+  }
+
+  for number, faction in @factions {
+    scores = faction.scores
+    best_first = @proposals().sorted_by(proposal => -scores[proposal])
+    label = if faction.members == 1 { "member {number}" } else { "{faction.members} members" }
+    file.add("{label}: {letters[best_first[0]]}")
+    for at in 1..@size {
+      sign = if scores[best_first[at]] == scores[best_first[at - 1]] { "=" } else { ">" }
+      file.add(" {sign} {letters[best_first[at]]}")
+    }
+
+    file.add("\n")
+  }
+
+  file
+}
+
+pub fn Group.members(self) -> Int { @factions.sum(faction => faction.members) }
+
+pub fn Group.preferring(self, better: Int, worse: Int) -> Int {
+  var members = 0
+  for faction in @factions {
+    if faction.scores[better] > faction.scores[worse] { members += faction.members }
+  }
+
+  members
+}
+
+pub fn Group.displaces(self, challenger: Int, survivor: Int) -> Bool {
+  carries(@rule, @preferring(challenger, survivor), @preferring(survivor, challenger), @members())
+}
+
+// Every permitted agenda, in dictionary order.
+pub fn Group.agendas(self) -> List<List<Int>> {
+  var starts: List<List<Int>> = [[]]
+  for _ in 0..@size {
+    var longer = List<List<Int>>()
+    for start in starts {
+      for next in 0..@size {
+        if start.has(next) { continue }
+        if @required.all(((earlier, later)) => later != next or start.has(earlier)) {
+          longer.push(start + [next])
+        }
+      }
+    }
+
+    starts = longer
+  }
+
+  starts
+}
+
+pub fn Group.winner(self, agenda: [Int]) -> Int {
+  var survivor = agenda[0]
+  for challenger in agenda[1..] {
+    if @displaces(challenger, survivor) { survivor = challenger }
+  }
+
+  survivor
+}
+
+// The permitted agendas that each proposal wins.
+pub fn Group.agendas_by_winner(self) -> List<List<List<Int>>> {
+  var won = List.filled(@size, List<List<Int>>())
+  for agenda in @agendas() { won[@winner(agenda)].push(agenda) }
+  won
+}
