@@ -26,6 +26,20 @@ test "a circle may go through a standoff with a proposal that can't win" {
     == [Circle { kind: :mixed, proposals: [1, 2, 0] }]
 }
 
+test "shorter circles are taken first, so a longer one that they make needless isn't shown" {
+  // 0, 1, 2, 3 is a circle too, and it's the only one in which 1 displaces 2.
+  displaces = [(0, 1), (1, 2), (2, 3), (3, 0), (0, 2), (1, 3)]
+  expect circles_of(contest_of(4, displaces, [])).map(circle => circle.proposals)
+    == [[1, 3, 0], [2, 3, 0]]
+}
+
+test "a decisive circle comes before a shorter standoff" {
+  expect circles_of(contest_of(4, [(0, 1), (1, 2), (2, 0)], [])) == [
+    Circle { kind: :decisive, proposals: [1, 2, 0] },
+    Circle { kind: :standoff, proposals: [0, 3] },
+  ]
+}
+
 // Any pair may be a standoff, but as under a real majority, no two displace each other.
 fn random_contest(size: ProposalCount, seed: u32) -> Contest {
   var rng = random.new(seed), displaces = List<(Int, Int)>(), precedes = List<(Int, Int)>()

@@ -1,5 +1,6 @@
 #!/bin/sh
 # Runs fifteen proposals and 15,000 members through the built program, and replays every example.
+# Every proposal can win, so each has to be in a circle that's shown.
 set -eu
 
 # The rankings are the rotations of one list, so by symmetry each proposal wins 14! agendas.
@@ -18,6 +19,8 @@ awk 'BEGIN {
 grep -q '^The agenda decides: 15 proposals can win' out
 grep -q '^All permitted  *1,307,674,368,000$' out
 test "$(grep -c '^P[0-9]*  *87,178,291,200  *6.7%$' out)" = 15
+
+test "$(sed -n 's/^  Circle: //p' out | tr -d ' ' | tr , '\n' | sort -u | wc -l)" -eq 15
 
 sed -n 's/^  \(P[0-9]*\) wins with: /\1 /p' out > examples
 test "$(wc -l < examples)" -eq 15
