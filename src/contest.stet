@@ -46,6 +46,13 @@ pub spec fn is_permitted(contest: Contest, agenda: [Int]) -> Bool {
   agenda.size == contest.size and is_in_order(contest, agenda)
 }
 
+// Whether a list has each of the numbers below `size` exactly once, and nothing else.
+pub spec fn lists_each_once(size: Int, list: [Int]) -> Bool {
+  list.size == size
+    and (every at in 0..list.size { 0 <= list[at] < size and not list[..at].has(list[at]) })
+    and every proposal in 0..size { list.has(proposal) }
+}
+
 pub spec fn is_won_by(contest: Contest, agenda: [Int], goal: Int) -> Bool {
   is_permitted(contest, agenda) and survivor_of(contest, agenda) == goal
 }

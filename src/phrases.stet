@@ -1,6 +1,6 @@
 // Reads the parts of a line: names, rankings, agendas, orders and majorities.
 import unicode
-import ./contest { max_proposals }
+import ./contest { lists_each_once, max_proposals }
 import ./majority { Base, Bound, Majority, is_majority }
 import ./meeting { Names }
 import ./problem { Problem }
@@ -18,8 +18,11 @@ fn is_before(word: Str) -> Bool { word.equals_no_case_ascii("before") }
 
 // The proposals, which are looked up by name in any case.
 pub type Proposals { pub readonly names: Names, numbers: Map<Text, Int> }
+  claim every _, proposal in @numbers { 0 <= proposal < @names.size }
 
 pub fn Proposals.of(names: Names) -> Proposals {
+  claim if succeeds { result.names == names }
+
   var numbers = Map<Text, Int>()
   for proposal, name in names {
     key = unicode.name_key(name)
@@ -44,11 +47,16 @@ pub fn Proposals.read(text: Str) -> Proposals {
 }
 
 fn Proposals.find(self, text: Str) -> Int {
+  claim if succeeds { 0 <= result < @names.size }
+
   name = read_name(text)
   @numbers.get(unicode.name_key(name)) else fail Problem.unknown_proposal(name)
 }
 
 fn Proposals.check_each_once(self, listed: [Int]) {
+  proved require every proposal in listed { 0 <= proposal < @names.size }
+  claim succeeds == lists_each_once(@names.size, listed)
+
   for at, proposal in listed {
     if listed[..at].has(proposal) { fail Problem.repeated_proposal(@names[proposal]) }
   }
@@ -59,10 +67,14 @@ fn Proposals.check_each_once(self, listed: [Int]) {
   }
 
   if not left_out.is_empty() { fail Problem.left_out(left_out) }
+  proof pigeonhole_in_range(listed, proposal => proposal, 0, @names.size)
+  proof pigeonhole(range_list(0, @names.size), proposal => proposal, listed)
 }
 
 // Reads "B, A, C", which has to list every proposal once.
 pub fn Proposals.read_agenda(self, text: Str) -> List<Int> {
+  claim if succeeds { lists_each_once(@names.size, result) }
+
   var agenda = List<Int>()
   for name in text.split(',') { agenda.push(@find(name)) }
   @check_each_once(agenda)

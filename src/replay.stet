@@ -1,23 +1,26 @@
 // Plays one agenda through, vote by vote, so that anyone can check an example.
+import ./contest { Contest, is_permitted, lists_each_once }
 import ./meeting { Meeting }
 import ./phrases { Proposals }
 import ./problem { Problem }
 
-fn check_order(meeting: Meeting, agenda: [Int]) {
+// Refuses just the agendas that the counts leave out.
+fn check_order(contest: Contest, names: [Text], agenda: [Int]) {
+  proved require lists_each_once(contest.size, agenda)
+  claim succeeds == is_permitted(contest, agenda)
+
   for at, proposal in agenda {
-    if agenda[at + 1..].first_where(later => meeting.precedes[later][proposal]) is some(later) {
-      fail Problem.out_of_order(meeting.proposals[later], meeting.proposals[proposal])
+    if agenda[at..].first_where(later => contest.precedes[later][proposal]) is some(later) {
+      fail Problem.out_of_order(names[later], names[proposal])
     }
   }
 }
 
-// `text` is an agenda as the report prints it, such as "A, B, C".
-pub fn write(meeting: Meeting, text: Str) -> Text {
-  names = meeting.proposals
-  agenda = Proposals.of(names).read_agenda(text)
-  check_order(meeting, agenda)
-  survivors = meeting.contest().replay(agenda)
+fn minutes_of(meeting: Meeting, contest: Contest, agenda: [Int]) -> Text {
+  proved require is_permitted(contest, agenda)
 
+  names = meeting.proposals
+  survivors = contest.replay(agenda)
   var minutes = "To displace the survivor: {meeting.majority.describe()}\n\n"
   minutes.add("{names[agenda[0]]} opens.\n")
   for at in 1..agenda.size {
@@ -28,4 +31,12 @@ pub fn write(meeting: Meeting, text: Str) -> Text {
   }
 
   minutes + "{names[survivors[agenda.size - 1]]} wins.\n"
+}
+
+// `text` is an agenda as the report prints it, such as "A, B, C".
+pub fn write(meeting: Meeting, text: Str) -> Text {
+  contest = meeting.contest()
+  agenda = Proposals.of(meeting.proposals).read_agenda(text)
+  check_order(contest, meeting.proposals, agenda)
+  minutes_of(meeting, contest, agenda)
 }
