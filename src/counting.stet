@@ -48,6 +48,7 @@ fn is_ready(contest: Contest, waiting: Waiting, proposal: Int) -> Bool {
 // smaller, so each row needs only the rows before it.
 fn ways_to_win(contest: Contest, goal: Int) -> List<Row> {
   proved require contest.has(goal)
+  claim never panics
   claim is_table(contest, result, goal)
 
   var finished: Row = [0; max_proposals]
@@ -64,7 +65,15 @@ fn ways_to_win(contest: Contest, goal: Int) -> List<Row> {
 
       if not is_ready(contest, waiting, challenger) { continue }
       after = ways[without(waiting, challenger)]
-      for survivor in 0..contest.size { row[survivor] += after[contest.vote(survivor, challenger)] }
+      for survivor in 0..contest.size {
+        invariant every other in 0..contest.size {
+          row[other]
+            == finishes_below(contest, waiting, other, goal, challenger + Int(other < survivor))
+        }
+
+        proof row_fits(contest, waiting, survivor, goal, challenger + 1)
+        row[survivor] += after[contest.vote(survivor, challenger)]
+      }
     }
 
     ways.push(row)
@@ -83,8 +92,10 @@ fn wins_opening_with(contest: Contest, ways: [Row], first: Int) -> Int {
 
 fn count_wins(contest: Contest, ways: [Row], goal: ProofOnly<Int>) -> Int {
   proved require is_table(contest, ways, goal)
+  claim never panics
   claim result == agendas_won(contest, goal)
 
+  proof counts_fit(contest, goal)
   proof wins_from_nothing(contest, goal)
   proof wins_split_by_next(contest, [], goal)
   var wins = 0
@@ -92,6 +103,11 @@ fn count_wins(contest: Contest, ways: [Row], goal: ProofOnly<Int>) -> Int {
     invariant wins == range_list(0, first).sum(next => wins_from(contest, [] + [next], goal))
 
     proof opening_counts_agendas(contest, first, goal)
+    proof first_terms_are_within_sum(
+      contest.size,
+      first + 1,
+      next => wins_from(contest, [] + [next], goal),
+    )
     wins += wins_opening_with(contest, ways, first)
   }
 
@@ -102,8 +118,12 @@ fn count_wins(contest: Contest, ways: [Row], goal: ProofOnly<Int>) -> Int {
 // first proposal that leaves it a way to win. It has to win at least one.
 fn find_example(contest: Contest, ways: [Row], goal: ProofOnly<Int>) -> List<Int> {
   proved require is_table(contest, ways, goal)
+  proved require agendas_won(contest, goal) > 0
+  claim never panics
+  claim terminates
   claim is_won_by(contest, result, goal)
 
+  proof some_opening_wins(contest, goal)
   var survivor = first_opener(contest, ways)
   proof everyone_waits_at_first(contest)
   proof take_next(contest, [], everyone(contest), survivor)
@@ -111,8 +131,10 @@ fn find_example(contest: Contest, ways: [Row], goal: ProofOnly<Int>) -> List<Int
   while waiting != 0 {
     invariant agenda.size > 0 and leaves(contest, agenda, waiting)
     invariant contest.has(survivor) and survivor == survivor_of(contest, agenda)
-    invariant ways[waiting][survivor] > 0
+    invariant finishes(contest, waiting, survivor, goal) > 0
+    decreases waiting
 
+    proof some_challenger_goes_on(contest, waiting, survivor, goal, contest.size)
     challenger = first_challenger(contest, ways, waiting, survivor)
     proof take_next(contest, agenda, waiting, challenger)
     agenda.push(challenger)
@@ -124,6 +146,13 @@ fn find_example(contest: Contest, ways: [Row], goal: ProofOnly<Int>) -> List<Int
 }
 
 fn first_opener(contest: Contest, ways: [Row]) -> Int {
+  proved require ways.size == everyone(contest) + 1
+  proved require any first in 0..contest.size {
+    can_take(contest, everyone(contest), first)
+      and ways[without(everyone(contest), first)][first] > 0
+  }
+
+  claim never panics
   claim can_take(contest, everyone(contest), result)
   claim ways[without(everyone(contest), result)][result] > 0
 
@@ -135,6 +164,13 @@ fn first_opener(contest: Contest, ways: [Row]) -> Int {
 }
 
 fn first_challenger(contest: Contest, ways: [Row], waiting: Waiting, survivor: Int) -> Int {
+  proved require waiting < ways.size and contest.has(survivor)
+  proved require any next in 0..contest.size {
+    can_take(contest, waiting, next)
+      and ways[without(waiting, next)][contest.vote(survivor, next)] > 0
+  }
+
+  claim never panics
   claim can_take(contest, waiting, result)
   claim ways[without(waiting, result)][contest.vote(survivor, result)] > 0
 
@@ -156,6 +192,8 @@ spec fn is_example(contest: Contest, example: List<Int>?, goal: Int) -> Bool {
 }
 
 pub fn count(contest: Contest) -> Outcome {
+  claim never panics
+  claim terminates
   claim result.wins.size == contest.size
   claim every goal in 0..contest.size { result.wins[goal] == agendas_won(contest, goal) }
   claim result.wins.sum() == result.agendas == agendas_permitted(contest)
@@ -190,6 +228,7 @@ pub fn count(contest: Contest) -> Outcome {
   for goal in 0..contest.size {
     invariant wins.size == goal and examples.size == goal
     invariant every done in 0..goal { wins[done] == agendas_won(contest, done) }
+    invariant every won in wins { 0 <= won <= most_agendas }
     invariant every done in 0..goal { is_example(contest, examples[done], done) }
     invariant every other: Int {
       winners.has(other) == (0 <= other < goal and agendas_won(contest, other) > 0)
@@ -201,6 +240,7 @@ pub fn count(contest: Contest) -> Outcome {
       every done in 0..goal { agendas_won(contest, done) < wins.sum() }
     }
 
+    proof counts_fit(contest, goal)
     ways = ways_to_win(contest, goal)
     won = count_wins(contest, ways, proof_only(goal))
     wins.push(won)
@@ -213,6 +253,7 @@ pub fn count(contest: Contest) -> Outcome {
   }
 
   proof wins_add_up(contest)
+  prove every won in wins { 0 <= won <= most_agendas }
   proof winners_are_counted(contest)
   Outcome { agendas: wins.sum(), wins, examples, winners }
 }

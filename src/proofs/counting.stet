@@ -253,3 +253,115 @@ proof fn winners_are_counted(contest: Contest) {
     }
   }
 }
+
+// Why a positive count always leads to an example.
+proof fn some_opening_wins(contest: Contest, goal: Int) {
+  require agendas_won(contest, goal) > 0
+  claim any first in 0..contest.size {
+    can_take(contest, everyone(contest), first)
+      and finishes(contest, without(everyone(contest), first), first, goal) > 0
+  }
+
+  wins_from_nothing(contest, goal)
+  wins_split_by_next(contest, [], goal)
+  if range_list(0, contest.size).first_where(next => wins_from(contest, [] + [next], goal) > 0)
+      is some(first) {
+    opening_counts_agendas(contest, first, goal)
+  }
+}
+
+proof fn some_challenger_goes_on(
+  contest: Contest,
+  waiting: Waiting,
+  survivor: Int,
+  goal: Int,
+  limit: Int,
+) {
+  require finishes_below(contest, waiting, survivor, goal, limit) > 0
+  claim any next in 0..limit {
+    can_take(contest, waiting, next)
+      and finishes(contest, without(waiting, next), contest.vote(survivor, next), goal) > 0
+  }
+}
+
+// Why no count overflows: at each step there are at most fifteen choices.
+const most_agendas = max_proposals.pow(max_proposals)
+
+spec fn most_ways(steps: Int) -> Int {
+  claim result >= 1
+
+  if steps <= 0 { 1 } else { max_proposals * most_ways(steps - 1) }
+}
+
+proof fn most_ways_fit(steps: Int) {
+  require steps <= max_proposals
+  claim most_ways(steps) <= most_agendas by { cases steps }
+}
+
+proof fn finishes_are_few(contest: Contest, waiting: Waiting, survivor: Int, goal: Int) {
+  decreases (waiting, max_proposals + 1)
+  claim 0 <= finishes(contest, waiting, survivor, goal) <= most_ways(waiting.count_ones())
+
+  if waiting != 0 {
+    finishes_below_are_few(contest, waiting, survivor, goal, contest.size)
+  }
+}
+
+proof fn finishes_below_are_few(
+  contest: Contest,
+  waiting: Waiting,
+  survivor: Int,
+  goal: Int,
+  limit: Int,
+) {
+  require 0 <= limit <= contest.size
+  decreases (waiting, limit)
+  claim 0
+    <= finishes_below(contest, waiting, survivor, goal, limit)
+    <= limit * most_ways(waiting.count_ones() - 1)
+
+  if limit > 0 and contest.has(survivor) {
+    next = limit - 1
+    finishes_below_are_few(contest, waiting, survivor, goal, next)
+    if can_take(contest, waiting, next) {
+      taking_clears_one_bit(waiting, next)
+      finishes_are_few(contest, without(waiting, next), contest.vote(survivor, next), goal)
+    }
+  }
+}
+
+proof fn row_fits(contest: Contest, waiting: Waiting, survivor: Int, goal: Int, limit: Int) {
+  require 0 <= limit <= contest.size
+  claim 0 <= finishes_below(contest, waiting, survivor, goal, limit) <= Int.max_value()
+
+  finishes_below_are_few(contest, waiting, survivor, goal, limit)
+  most_ways_fit(waiting.count_ones() - 1)
+}
+
+proof fn size_by_first(firsts: [Int], lists: [List<Int>]) {
+  claim firsts.flat_map(first => lists.map(rest => [first] + rest)).size == firsts.size * lists.size
+
+  if firsts.size > 0 { size_by_first(firsts[..firsts.size - 1], lists) }
+}
+
+proof fn lists_are_few(choices: Int, length: Int) {
+  require 0 <= choices <= max_proposals
+  claim all_lists(choices, length).size <= most_ways(length)
+
+  if length > 0 {
+    lists_are_few(choices, length - 1)
+    size_by_first(range_list(0, choices), all_lists(choices, length - 1))
+  }
+}
+
+proof fn counts_fit(contest: Contest, goal: Int) {
+  claim 0 <= agendas_won(contest, goal) <= most_agendas
+
+  lists_are_few(contest.size, contest.size)
+  most_ways_fit(contest.size)
+}
+
+proof fn first_terms_are_within_sum(limit: Int, taken: Int, f: fn(Int) -> Int) {
+  require 0 <= taken <= limit, every i in 0..limit { f(i) >= 0 }
+  claim 0 <= range_list(0, taken).sum(f) <= range_list(0, limit).sum(f)
+}
