@@ -4,8 +4,13 @@
 // held against the survivor that it displaced and against all that came later, and so on back to
 // the opening. So a chain of such steps leads from any possible winner to every other proposal, and
 // any two possible winners are in a circle together.
-import graph { Graph }
-import ./contest { Contest }
+import arrays
+import ./contest {
+  Contest, all_lists, are_the_winners, can_win, is_in_order, is_one_way, is_permitted, is_won_by,
+  max_proposals, survivor_of,
+}
+
+part proofs/circles
 
 pub type Kind =
   | decisive  // Each proposal displaces the next.
@@ -15,49 +20,260 @@ pub type Kind =
 // Each proposal holds against the next, and the last against the first.
 pub data Circle { kind: Kind, proposals: List<Int> }
 
-fn graph_of(size: Size, has_edge: fn(Int, Int) -> Bool) -> Graph {
-  Graph.filled_by(size, (edges, from) => {
-    for to in 0..size {
-      if from != to and has_edge(from, to) { edges.add(to) }
-    }
-  })
+// What each proposal of a chain does to the next.
+type Step = displacing | holding
+
+fn is_step(contest: Contest, step: Step, first: Int, second: Int) -> Bool {
+  match step {
+    :displacing => contest.displaces[first][second]
+    :holding => not contest.displaces[second][first]
+  }
 }
 
-// The shortest circle through two possible winners, and a decisive one if there is any.
+spec fn is_chain(contest: Contest, step: Step, chain: [Int], start: Int, goal: Int) -> Bool {
+  chain.size > 0
+    and chain[0] == start
+    and chain[chain.size - 1] == goal
+    and (every proposal in chain { contest.has(proposal) })
+    and every at in 1..chain.size { is_step(contest, step, chain[at - 1], chain[at]) }
+}
+
+// A breadth-first search. It's written out because graph's `shortest_path` has no claims.
+fn shortest_chain(contest: Contest, step: Step, start: Int, goal: Int) -> List<Int>? {
+  proved require contest.has(start)
+  claim never panics
+  claim terminates
+  claim if result is some(chain) {
+    is_chain(contest, step, chain, start, goal)
+  } else {
+    every chain: [Int] { not is_chain(contest, step, chain, start, goal) }
+  }
+
+  var reached: List<Int> = [start], chains: List<List<Int>> = [[start]], done = 0
+  while done < reached.size {
+    invariant 0 <= done <= reached.size and not reached[..done].has(goal)
+    invariant are_chains_to(contest, step, chains, start, reached)
+    invariant every at in 0..done {
+      has_steps_from(contest, step, reached, reached[at], contest.size)
+    }
+
+    decreases contest.size - done
+
+    proof reached_are_few(contest, step, chains, start, reached)
+    (last, chain) = (reached[done], chains[done])
+    if last == goal { return chain }
+    spec earlier = reached
+    for next in 0..contest.size {
+      invariant earlier.is_prefix_of(reached)
+        and are_chains_to(contest, step, chains, start, reached)
+      invariant has_steps_from(contest, step, reached, last, next)
+
+      if reached.has(next) or not is_step(contest, step, last, next) { continue }
+      proof reached_are_few(contest, step, chains, start, reached)
+      reached.push(next)
+      chains.push(chain + [next])
+    }
+
+    done += 1
+  }
+
+  proof no_chain_leaves(contest, step, reached, start, goal)
+  none
+}
+
+// The last proposal of a circle is followed by the first.
+pub fn Circle.after(self, at: Int) -> Int { @proposals[(at + 1) % @proposals.size] }
+
+// Whether each step of a circle is as its kind says.
+pub spec fn is_true_of(contest: Contest, circle: Circle) -> Bool {
+  opaque
+
+  size = circle.proposals.size
+  if size < 2 or circle.proposals.any(proposal => not contest.has(proposal)) { return false }
+  holds = every at in 0..size {
+    not contest.displaces[circle.after(at)][circle.proposals[at]]
+  }
+
+  has_victory = any at in 0..size { contest.displaces[circle.proposals[at]][circle.after(at)] }
+  has_standoff = any at in 0..size {
+    not contest.displaces[circle.proposals[at]][circle.after(at)]
+  }
+
+  holds and match circle.kind {
+    :decisive => not has_standoff
+    :standoff => size == 2 and not has_victory
+    :mixed => has_victory and has_standoff
+  }
+}
+
+// Two possible winners' standoff, or else the shortest circle that has the vote between them, and a
+// decisive one if there is any.
 fn circle_through(contest: Contest, one: Int, other: Int) -> Circle {
+  proved require is_one_way(contest), can_win(contest, one), can_win(contest, other), one != other
+  claim never panics
+  claim terminates
+  claim is_true_of(contest, result) and result.proposals.has(one) and result.proposals.has(other)
+
   if not contest.displaces[one][other] and not contest.displaces[other][one] {
     return Circle { kind: :standoff, proposals: [one, other] }
   }
 
-  // One of them displaces the other, and a path back from the loser closes the circle.
+  // One of them displaces the other, and a chain back from the loser closes the circle.
   (victor, loser) = if contest.displaces[one][other] { (one, other) } else { (other, one) }
-  displaces = graph_of(contest.size, (a, b) => contest.displaces[a][b])
-  if displaces.shortest_path(loser, proposal => proposal == victor) is some(path) {
-    return Circle { kind: :decisive, proposals: path }
+  if shortest_chain(contest, :displacing, loser, victor) is some(chain) {
+    proof chain_closes(
+      contest,
+      :displacing,
+      Circle { kind: :decisive, proposals: chain },
+      loser,
+      victor,
+    )
+    return Circle { kind: :decisive, proposals: chain }
   }
 
-  holds = graph_of(contest.size, (a, b) => not contest.displaces[b][a])
-  path = holds.shortest_path(loser, proposal => proposal == victor)
+  proof winner_has_a_chain(contest, loser, victor)
+  chain = shortest_chain(contest, :holding, loser, victor)
     else panic("a possible winner has a chain to every other proposal")
-  Circle { kind: :mixed, proposals: path }
+  proof chain_closes(contest, :holding, Circle { kind: :mixed, proposals: chain }, loser, victor)
+  Circle { kind: :mixed, proposals: chain }
+}
+
+// Whether one circle is at least as plain as another: decisive ones first, and then shorter ones.
+pub spec fn is_as_plain(one: Circle, other: Circle) -> Bool {
+  if (one.kind == :decisive) != (other.kind == :decisive) { return one.kind == :decisive }
+  one.proposals.size <= other.proposals.size
+}
+
+pub spec fn are_plainest_first(circles: [Circle]) -> Bool {
+  every later in 0..circles.size {
+    every earlier in 0..later { is_as_plain(circles[earlier], circles[later]) }
+  }
+}
+
+pub spec fn is_shown(circles: [Circle], proposal: Int) -> Bool {
+  any circle in circles { circle.proposals.has(proposal) }
+}
+
+// A circle for each two possible winners.
+fn candidates_for(contest: Contest, winners: [Int]) -> List<Circle> {
+  proved require is_one_way(contest), are_the_winners(contest, winners)
+  claim never panics
+  claim terminates
+  claim every circle in result { is_true_of(contest, circle) }
+  claim every at in 1..winners.size { are_joined(result, winners[0], winners[at]) }
+
+  proof winners_are_few(contest, winners)
+  var candidates = List<Circle>()
+  for at, other in winners {
+    invariant candidates.size <= at * max_proposals
+    invariant every circle in candidates { is_true_of(contest, circle) }
+    invariant every done in 1..at { are_joined(candidates, winners[0], winners[done]) }
+
+    for before, one in winners[..at] {
+      invariant candidates.size <= at * max_proposals + before
+      invariant every circle in candidates { is_true_of(contest, circle) }
+      invariant every done in 1..at { are_joined(candidates, winners[0], winners[done]) }
+      invariant if before > 0 { are_joined(candidates, winners[0], other) }
+
+      candidates.push(circle_through(contest, one, other))
+    }
+  }
+
+  candidates
+}
+
+// For each proposal, a number that it shares with those that are linked to it.
+type Groups = [Int; max_proposals]
+
+// Puts these proposals and all that are linked to them in one group, unless they already are.
+fn link(edit groups: Groups, proposals: [Int]) -> Bool {
+  proved require every proposal in proposals { 0 <= proposal < max_proposals }
+  claim never panics
+  claim if not result {
+    groups == old groups and every one in proposals {
+      every other in proposals { groups[one] == groups[other] }
+    }
+  }
+
+  claim every proposal in 0..max_proposals {
+    if is_linked(groups, proposal) { is_linked(old groups, proposal) or proposals.has(proposal) }
+  }
+
+  joined = proposals.map(proposal => groups[proposal])
+  if joined.all(group => group == joined[0]) { return false }
+  for edit group in groups {
+    if joined.has(group) { group = joined[0] }
+  }
+
+  true
 }
 
 // Returns a few circles that between them link all the possible winners. There can be billions of
 // circles, so this takes the plainest first, and leaves out any that links nothing new.
 pub fn linking(contest: Contest, winners: [Int]) -> List<Circle> {
-  var candidates = List<Circle>()
-  for at, other in winners {
-    for one in winners[..at] { candidates.push(circle_through(contest, one, other)) }
+  proved require is_one_way(contest), are_the_winners(contest, winners)
+  claim never panics
+  claim terminates
+  claim every circle in result { is_true_of(contest, circle) }
+  claim if winners.size > 1 {
+    every winner in winners { is_shown(result, winner) }
   }
 
-  candidates.sort_by(circle => (circle.kind != :decisive, circle.proposals.size))
+  claim are_plainest_first(result)
 
-  var linked = graph.UnionFind.new(), circles = List<Circle>()
-  for circle in candidates {
+  var candidates = candidates_for(contest, winners)
+  spec unsorted = candidates
+  candidates.sort_by(circle => (circle.kind != :decisive, circle.proposals.size))
+  prove are_plainest_first(candidates)
+  prove every at in 1..winners.size { are_joined(candidates, winners[0], winners[at]) }
+
+  var groups: Groups = arrays.filled_by(proposal => proposal), circles = List<Circle>()
+  for at, circle in candidates {
+    invariant circles.size <= at and are_plainest_first(circles)
+    invariant every shown in circles { is_true_of(contest, shown) }
+    invariant every shown in circles {
+      every later in at..candidates.size { is_as_plain(shown, candidates[later]) }
+    }
+
+    invariant every proposal in 0..max_proposals {
+      if is_linked(groups, proposal) { is_shown(circles, proposal) }
+    }
+
+    invariant every other in 1..winners.size {
+      if are_joined(candidates[..at], winners[0], winners[other]) {
+        is_shown(circles, winners[0]) and is_shown(circles, winners[other])
+      }
+    }
+
     on_circle = circle.proposals.filter(proposal => winners.has(proposal))
-    if on_circle.all(winner => linked.find(winner) == linked.find(on_circle[0])) { continue }
-    for winner in on_circle { _ = linked.union(winner, on_circle[0]) }
-    circles.push(circle)
+    spec shown_before = circles
+    if link(edit groups, on_circle) { circles.push(circle) }
+    prove every proposal: Int {
+      if is_shown(shown_before, proposal) { is_shown(circles, proposal) }
+    }
+
+    prove every other in 1..winners.size {
+      if circle.proposals.has(winners[0]) and circle.proposals.has(winners[other]) {
+        is_shown(circles, winners[0]) and is_shown(circles, winners[other])
+      }
+    } by {
+      if circle.proposals.has(winners[0]) and circle.proposals.has(winners[other]) {
+        prove winners[0] != winners[other]
+        prove on_circle.has(winners[0]) and on_circle.has(winners[other])
+        if circles.size == shown_before.size {
+          prove is_linked(groups, winners[0]) and is_linked(groups, winners[other])
+        }
+      }
+    }
+  }
+
+  prove candidates[..candidates.size] == candidates
+  prove every other in 1..winners.size {
+    is_shown(circles, winners[0]) and is_shown(circles, winners[other])
+  }
+
+  prove if winners.size > 1 {
+    is_shown(circles, winners[0]) and is_shown(circles, winners[1])
   }
 
   circles

@@ -72,6 +72,25 @@ pub spec fn agendas_won(contest: Contest, goal: Int) -> Int {
   all_lists(contest.size, contest.size).count(agenda => is_won_by(contest, agenda, goal))
 }
 
+pub spec fn can_win(contest: Contest, proposal: Int) -> Bool {
+  contest.has(proposal) and agendas_won(contest, proposal) > 0
+}
+
+// Whether a list has each proposal that can win, once, and no other.
+pub spec fn are_the_winners(contest: Contest, winners: [Int]) -> Bool {
+  winners.all_distinct(winner => winner)
+    and every proposal: Int { winners.has(proposal) == can_win(contest, proposal) }
+}
+
+// Whether no two proposals displace each other, as under any real majority.
+pub spec fn is_one_way(contest: Contest) -> Bool {
+  every one in 0..contest.size {
+    every other in 0..contest.size {
+      not (contest.displaces[one][other] and contest.displaces[other][one])
+    }
+  }
+}
+
 // The proposal that survives one vote.
 pub fn Contest.vote(self, survivor: Int, challenger: Int) -> Int {
   if @displaces[challenger][survivor] { challenger } else { survivor }

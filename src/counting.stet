@@ -4,8 +4,8 @@
 // proposals are still waiting and which one has survived so far, and there are under half a million
 // such states.
 import ./contest {
-  Contest, agendas_permitted, agendas_won, all_lists, is_in_order, is_permitted, is_won_by,
-  max_proposals, may_follow, survivor_of,
+  Contest, agendas_permitted, agendas_won, all_lists, are_the_winners, is_in_order, is_permitted,
+  is_won_by, max_proposals, may_follow, survivor_of,
 }
 
 part proofs/counting
@@ -203,10 +203,7 @@ pub fn count(contest: Contest) -> Outcome {
   claim every goal in 0..contest.size { is_example(contest, result.examples[goal], goal) }
 
   // Nobody is named as a possible winner who isn't, and no agenda has a winner who isn't named.
-  claim every goal: Int {
-    result.winners.has(goal) == (contest.has(goal) and agendas_won(contest, goal) > 0)
-  }
-
+  claim are_the_winners(contest, result.winners)
   claim every agenda: [Int] {
     if is_permitted(contest, agenda) { result.winners.has(survivor_of(contest, agenda)) }
   }
@@ -234,6 +231,7 @@ pub fn count(contest: Contest) -> Outcome {
       winners.has(other) == (0 <= other < goal and agendas_won(contest, other) > 0)
     }
 
+    invariant winners.all_distinct(winner => winner)
     invariant if winners.size == 0 { wins.sum() == 0 }
     invariant if winners.size == 1 { wins.sum() == agendas_won(contest, winners[0]) }
     invariant if winners.size > 1 {

@@ -1,7 +1,7 @@
 // Says why the order matters or doesn't, in terms of the members' votes.
 import unicode
 import ./circles { Circle }
-import ./contest { Contest }
+import ./contest { Contest, are_the_winners, is_one_way }
 import ./counting { Outcome }
 import ./meeting { Meeting }
 
@@ -24,13 +24,15 @@ fn describe(meeting: Meeting, contest: Contest, circle: Circle) -> Text {
   steps = if circle.kind == :standoff { 1 } else { circle.proposals.size }
   var text = "  {title}: {meeting.list_names(circle.proposals)}\n"
   for at, proposal in circle.proposals[..steps] {
-    text.add(step(meeting, contest, proposal, circle.proposals[(at + 1) % circle.proposals.size]))
+    text.add(step(meeting, contest, proposal, circle.after(at)))
   }
 
   text
 }
 
 fn why_order_matters(meeting: Meeting, contest: Contest, winners: [Int]) -> Text {
+  proved require is_one_way(contest), are_the_winners(contest, winners)
+
   found = circles.linking(contest, winners)
   var text = "Why the order matters\n  No proposal can displace every rival.\n"
   if found.any(circle => circle.kind != :standoff) {
@@ -63,6 +65,8 @@ fn why_winner_is_certain(meeting: Meeting, contest: Contest, winner: Int) -> Tex
 }
 
 pub fn why(meeting: Meeting, contest: Contest, outcome: Outcome) -> Text {
+  proved require is_one_way(contest), are_the_winners(contest, outcome.winners)
+
   if outcome.certain_winner() is some(winner) {
     return why_winner_is_certain(meeting, contest, winner)
   }

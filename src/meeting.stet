@@ -1,5 +1,5 @@
 // What the secretary enters, and the votes that follow from it.
-import ./contest { Contest, Relation, max_proposals, no_pairs }
+import ./contest { Contest, Relation, is_one_way, max_proposals, no_pairs }
 import ./majority { Majority, Members, Tally }
 
 pub type Names = List<Text> where 1 <= it.size <= max_proposals
@@ -18,6 +18,17 @@ spec fn preferring(ballots: [Ballot], better: Int, worse: Int) -> Int {
   } else {
     0
   })
+}
+
+// Whether a survivor is only ever displaced by a proposal that more members prefer.
+spec fn favors_the_preferred(ballots: [Ballot], displaces: Relation) -> Bool {
+  every challenger in 0..max_proposals {
+    every survivor in 0..max_proposals {
+      if displaces[challenger][survivor] {
+        preferring(ballots, challenger, survivor) > preferring(ballots, survivor, challenger)
+      }
+    }
+  }
 }
 
 // The proposals' numbers, in the order that they were entered.
@@ -53,10 +64,24 @@ pub fn Meeting.contest(self) -> Contest {
     }
   }
 
+  claim favors_the_preferred(@ballots, result.displaces) and is_one_way(result)
+
   var displaces = no_pairs
   for challenger in 0..@proposals.size {
+    invariant favors_the_preferred(@ballots, displaces)
+
     for survivor in 0..@proposals.size {
+      invariant favors_the_preferred(@ballots, displaces)
+
       displaces[challenger][survivor] = @majority.is_met(@tally(challenger, survivor))
+    }
+  }
+
+  prove every one in 0..@proposals.size {
+    every other in 0..@proposals.size {
+      if displaces[one][other] {
+        preferring(@ballots, one, other) > preferring(@ballots, other, one)
+      }
     }
   }
 
