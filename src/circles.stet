@@ -6,8 +6,8 @@
 // any two possible winners are in a circle together.
 import arrays
 import ./contest {
-  Contest, all_lists, are_the_winners, can_win, is_in_order, is_one_way, is_permitted, is_won_by,
-  max_proposals, survivor_of,
+  Contest, all_lists, are_the_winners, can_win, is_one_way, is_won_by, max_proposals,
+  permitted_lists_each_once, survivor_of,
 }
 
 part proofs/circles

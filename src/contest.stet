@@ -53,6 +53,13 @@ pub spec fn lists_each_once(size: Int, list: [Int]) -> Bool {
     and every proposal in 0..size { list.has(proposal) }
 }
 
+pub proof fn permitted_lists_each_once(contest: Contest, agenda: [Int]) {
+  require is_permitted(contest, agenda)
+  claim lists_each_once(contest.size, agenda)
+
+  pigeonhole_in_range(agenda, proposal => proposal, 0, contest.size)
+}
+
 pub spec fn is_won_by(contest: Contest, agenda: [Int], goal: Int) -> Bool {
   is_permitted(contest, agenda) and survivor_of(contest, agenda) == goal
 }

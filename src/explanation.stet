@@ -1,12 +1,24 @@
 // Says why the order matters or doesn't, in terms of the members' votes.
 import unicode
 import ./circles { Circle }
-import ./contest { Contest, are_the_winners, is_one_way }
+import ./contest {
+  Contest, all_lists, are_the_winners, can_win, is_one_way, is_won_by, permitted_lists_each_once,
+  survivor_of,
+}
 import ./counting { Outcome }
 import ./meeting { Meeting }
 
-// One step of a circle, where `second` can't displace `first`.
+part proofs/explanation
+
+spec fn displaces_every_rival(contest: Contest, proposal: Int) -> Bool {
+  contest.has(proposal)
+    and every rival in 0..contest.size { rival == proposal or contest.displaces[proposal][rival] }
+}
+
+// One step of a circle.
 fn step(meeting: Meeting, contest: Contest, first: Int, second: Int) -> Text {
+  proved require contest.has(first), contest.has(second), not contest.displaces[second][first]
+
   (one, other) = (meeting.proposals[first], meeting.proposals[second])
   votes = meeting.tally(first, second).describe()
   if contest.displaces[first][second] { return "    {one} displaces {other}, {votes}.\n" }
@@ -14,6 +26,8 @@ fn step(meeting: Meeting, contest: Contest, first: Int, second: Int) -> Text {
 }
 
 fn describe(meeting: Meeting, contest: Contest, circle: Circle) -> Text {
+  proved require circles.is_true_of(contest, circle)
+
   title = match circle.kind {
     :decisive => "Circle"
     :standoff => "Standoff"
@@ -32,6 +46,14 @@ fn describe(meeting: Meeting, contest: Contest, circle: Circle) -> Text {
 
 fn why_order_matters(meeting: Meeting, contest: Contest, winners: [Int]) -> Text {
   proved require is_one_way(contest), are_the_winners(contest, winners)
+  claim every proposal in 0..contest.size {
+    if winners.size > 1 { not displaces_every_rival(contest, proposal) }
+  } by {
+    if winners.size > 1 and displaces_every_rival(contest, proposal) {
+      strongest_always_wins(contest, proposal, winners[0])
+      strongest_always_wins(contest, proposal, winners[1])
+    }
+  }
 
   found = circles.linking(contest, winners)
   var text = "Why the order matters\n  No proposal can displace every rival.\n"
@@ -47,14 +69,28 @@ fn why_order_matters(meeting: Meeting, contest: Contest, winners: [Int]) -> Text
   text
 }
 
+// The rivals that would put `winner` out by opening the agenda with it second.
+fn threats_to(contest: Contest, winner: Int) -> List<Int> {
+  proved require contest.has(winner)
+  claim result.is_empty() == displaces_every_rival(contest, winner)
+  claim every rival: Int {
+    result.has(rival) == (contest.has(rival) and survivor_of(contest, [rival, winner]) != winner)
+  }
+
+  List
+    .filled_by(contest.size, rival => rival)
+    .filter(rival => rival != winner and not contest.displaces[winner][rival])
+}
+
 // With no required order, any rival that the winner can't displace could open the agenda and put
 // it out. So if there is such a rival, it's the required order that settles the result.
 fn why_winner_is_certain(meeting: Meeting, contest: Contest, winner: Int) -> Text {
+  proved require contest.has(winner)
+
   name = meeting.proposals[winner]
   heading = "Why the order doesn't matter\n"
   if contest.size == 1 { return "{heading}  {name} is the only proposal.\n" }
-  threats =
-    meeting.numbers().filter(rival => rival != winner and not contest.displaces[winner][rival])
+  threats = threats_to(contest, winner)
   if threats.is_empty() {
     return "{heading}  {name} displaces every rival head to head.\n"
   }

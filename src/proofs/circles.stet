@@ -111,7 +111,7 @@ proof fn winner_has_a_chain(contest: Contest, winner: Int, goal: Int) {
 
   agendas = all_lists(contest.size, contest.size)
   if agendas.first_where(agenda => is_won_by(contest, agenda, winner)) is some(agenda) {
-    pigeonhole_in_range(agenda, proposal => proposal, 0, contest.size)
+    permitted_lists_each_once(contest, agenda)
     votes_make_a_chain(contest, agenda, goal)
   }
 }
