@@ -47,13 +47,13 @@ fn Draft.add_order(edit self, text: Str) {
 
 fn Draft.add_line(edit self, bytes: [u8]) {
   text = bytes.utf8() else fail Problem.not_utf8
-  line = unicode.trim(text)
 
   // Comments are checked too, since a stray carriage return in one could hide a line.
-  for c in line.chars {
+  for c in text.trim_suffix("\r").chars {
     if c != '\t' and c.is_unsafe_to_print() { fail Problem.control_character }
   }
 
+  line = unicode.trim(text)
   if line.is_empty() or line.starts_with("#") { return }
 
   (label, some(value)) = line.cut(':') else fail Problem.unknown_line

@@ -61,6 +61,11 @@ test "text that could hide a line or control the terminal is refused" {
   expect read(concat([heading, [0xff]])) fails Mistake { line: 3, problem: :not_utf8 }
 }
 
+test "a control character is refused at either end of a line too" {
+  line = each("\u{c}# note", "# note\u{b}", "\rorder: A before B", "# note\r\r", "# note\u{85}")
+  expect read(heading + line + "\n") fails Mistake { line: 3, problem: :control_character }
+}
+
 test "a number of members is positive, and the total fits" {
   count = each("0", "-1", "two", "9223372036854775807", "9223372036854775808")
   expect read(heading + "1 member: A > B > C\n{count} members: A > B > C") fails Mistake {
