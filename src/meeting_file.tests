@@ -1,5 +1,9 @@
+import random
+import ./contest { ProposalCount }
 import ./counting
 import ./majority { Tally }
+import ./model { letters, random_group }
+import ./samples { all_orders }
 
 const heading = "proposals: A, B, C\nmajority: simple\n"
 
@@ -78,6 +82,73 @@ test "an impossible order is refused at the line that closes the loop" {
   expect mistake_in(heading + "order: A before B before C\norder: C before A")
     == "4: no agenda can have A before B before C before A"
   expect mistake_in(heading + "order: B before B") == "3: no agenda can have B before B"
+}
+
+test mistake_in {
+  "proposals: A,, B"                 => "1: a name is missing"
+  heading + "member: A > B > C"      => "3: a name is missing"
+  heading + "order: A, B"            => "3: expected an order such as 'A before B'"
+  "#\u{7}"                           => "1: there's a control character in it"
+  concat([[0xff], "\n"])             => "1: this isn't UTF-8 text"
+  "majority: 50%"                    => "1: a majority has to be over half, and no more than everyone"
+  "proposals: {letters.join(",")},P" => "1: there are 16 proposals, and the most is 15"
+}
+
+test "a refusal says what was expected" {
+  expect mistake_in("votes: 3")
+    == "1: expected 'proposals:', 'majority:', 'order:', 'member NAME:' or 'N members:'"
+  expect mistake_in("proposals: A = B")
+    == "1: 'A = B' can't be a name, since '>', '=' and 'before' separate names"
+  expect mistake_in("majority: most")
+    == "1: expected a majority such as 'simple', '2/3' or 'more than 60% of all members'"
+  expect mistake_in(heading + "0 members: A > B > C")
+    == "3: expected 1 or more members, and at most 9223372036854775807 in all"
+  expect mistake_in(heading + "order: A before B, C before A")
+    == "3: this could be one chain or several, so give each 'before' its own line"
+}
+
+type OneOfFour = Int where 0 <= it < 4
+type FewPairs = List<(OneOfFour, OneOfFour)> where it.size <= 8
+
+test "orders are refused just when no agenda keeps them all" (pairs: FewPairs) {
+  var file = "proposals: A, B, C, D\nmajority: simple\n1 member: A > B > C > D\n"
+  var agendas = all_orders(4)
+  for at, (earlier, later) in pairs {
+    file.add("order: {letters[earlier]} before {letters[later]}\n")
+    agendas.retain(agenda => agenda[..agenda.find(later) else panic("it's listed")].has(earlier))
+    if agendas.is_empty() {
+      expect read(file) fails Mistake { problem: :circular_order(_), .. }
+      expect mistake_in(file).starts_with("{at + 4}: ")
+      return
+    }
+
+    expect counting.count(read(file).contest()).agendas == agendas.size
+  }
+}
+
+test "a loop through all fifteen proposals is refused" {
+  chain = letters.join(" before ")
+  expect mistake_in("proposals: {letters.join(", ")}\norder: {chain}\norder: O before A")
+    == "3: no agenda can have {chain} before A"
+}
+
+test "a slip in one name of a ranking is refused" (size: ProposalCount, seed: u32) {
+  var rng = random.new(seed)
+  file = random_group(size, :simple, seed).file()
+  var ranking = letters[..size].map(name => "{name}")
+  rng.shuffle(edit ranking)
+  expect read("{file}2 members: {ranking.join(" > ")}") succeeds
+
+  at = rng.below(size)
+  name = ranking[at]
+  match rng.below(3) {
+    0 => _ = ranking.remove(at)
+    1 => ranking.insert(rng.below(size + 1), name)
+    else => ranking[at] = letters.get(size) else "P"
+  }
+
+  wrong = "{file}2 members: {ranking.join(" > ")}"
+  expect mistake_in(wrong).starts_with("{file.lines().size + 1}: ")
 }
 
 test "a damaged file is refused, or else permits an agenda" (position: u16, new_byte: u8?) {

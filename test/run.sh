@@ -28,6 +28,12 @@ END
 expect_exit 0 "$PROGRAM" in
 expect_text out 'The agenda decides: 3 proposals can win'
 
+# Not every system has a device that's always full.
+if [ -c /dev/full ]; then
+  expect_exit 3 sh -c '"$PROGRAM" in > /dev/full'
+  expect_text err 'the output is incomplete'
+fi
+
 echo 'member Di: A > B' >> in
 expect_exit 1 "$PROGRAM" in
 expect_text err 'line 6: every proposal has to be listed, and this leaves out C'
