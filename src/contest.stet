@@ -2,6 +2,8 @@
 //
 // Proposals are numbered from 0, and an agenda is a list of those numbers.
 
+part proofs/contest
+
 pub const max_proposals = 15
 
 pub type ProposalCount = Int where 1 <= it <= max_proposals
@@ -69,6 +71,17 @@ pub spec fn all_lists(choices: Int, length: Int) -> [List<Int>] {
   if length <= 0 { return [[]] }
   shorter = all_lists(choices, length - 1)
   range_list(0, choices).flat_map(first => shorter.map(rest => [first] + rest))
+}
+
+// So counting over `all_lists` misses no agenda, and counts none twice.
+pub proof fn every_list_is_counted_once(choices: Int, list: [Int]) {
+  require every item in list { 0 <= item < choices }
+  claim all_lists(choices, list.size).count(other => other == list) == 1
+
+  if list.size > 0 {
+    every_list_is_counted_once(choices, list[1..])
+    count_with_first(choices, all_lists(choices, list.size - 1), list)
+  }
 }
 
 pub spec fn agendas_permitted(contest: Contest) -> Int {
