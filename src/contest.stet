@@ -62,6 +62,24 @@ pub proof fn permitted_lists_each_once(contest: Contest, agenda: [Int]) {
   pigeonhole_in_range(agenda, proposal => proposal, 0, contest.size)
 }
 
+// Whether an agenda lists every proposal, and none before one that must come before it.
+pub spec fn keeps_order(size: Int, precedes: Relation, agenda: [Int]) -> Bool {
+  size <= max_proposals and lists_each_once(size, agenda) and every later in 0..size {
+    every earlier in 0..later + 1 { not precedes[agenda[later]][agenda[earlier]] }
+  }
+}
+
+pub spec fn permits_an_agenda(size: Int, precedes: Relation) -> Bool {
+  any agenda: [Int] { keeps_order(size, precedes, agenda) }
+}
+
+// A second wording of which agendas are permitted, which has to agree with the first.
+pub proof fn permitted_keeps_order(contest: Contest, agenda: [Int]) {
+  claim is_permitted(contest, agenda) == keeps_order(contest.size, contest.precedes, agenda)
+
+  if is_permitted(contest, agenda) { permitted_lists_each_once(contest, agenda) }
+}
+
 pub spec fn is_won_by(contest: Contest, agenda: [Int], goal: Int) -> Bool {
   is_permitted(contest, agenda) and survivor_of(contest, agenda) == goal
 }

@@ -5,7 +5,8 @@
 // such states.
 import ./contest {
   Contest, agendas_permitted, agendas_won, all_lists, are_the_winners, is_in_order, is_permitted,
-  is_won_by, max_proposals, may_follow, survivor_of,
+  is_won_by, keeps_order, max_proposals, may_follow, permits_an_agenda, permitted_keeps_order,
+  survivor_of,
 }
 
 part proofs/counting
@@ -197,6 +198,7 @@ pub fn count(contest: Contest) -> Outcome {
   claim result.wins.size == contest.size
   claim every goal in 0..contest.size { result.wins[goal] == agendas_won(contest, goal) }
   claim result.wins.sum() == result.agendas == agendas_permitted(contest)
+  claim if permits_an_agenda(contest.size, contest.precedes) { result.agendas > 0 }
 
   // Each proposal that can win has an example, which is permitted and which it wins.
   claim result.examples.size == contest.size
@@ -253,6 +255,7 @@ pub fn count(contest: Contest) -> Outcome {
   proof wins_add_up(contest)
   prove every won in wins { 0 <= won <= most_agendas }
   proof winners_are_counted(contest)
+  proof possible_order_is_counted(contest)
   Outcome { agendas: wins.sum(), wins, examples, winners }
 }
 

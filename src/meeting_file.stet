@@ -1,11 +1,15 @@
 // Reads the secretary's file, a line at a time. README.md describes the format.
 import graph
 import unicode
-import ./contest { Relation, no_pairs }
+import ./contest {
+  Relation, keeps_order, lists_each_once, max_proposals, no_pairs, permits_an_agenda,
+}
 import ./majority { Majority, Members }
-import ./meeting { Ballot, Meeting }
+import ./meeting { Ballot, Meeting, Names }
 import ./phrases { Proposals }
 import ./problem { Problem }
+
+part proofs/meeting_file
 
 // `line` is none if something is missing from the file as a whole.
 pub data Mistake { line: Int?, problem: Problem }
@@ -19,6 +23,11 @@ type Draft {
   members: Members = 0,
   member_keys: Set<Text> = Set(),
 }
+  claim if @proposals is some(known) {
+    permits_an_agenda(known.names.size, @precedes)
+  } else {
+    @precedes == no_pairs
+  }
 
 fn Draft.known_proposals(self) -> read Proposals {
   @proposals else fail Problem.proposals_not_first
@@ -30,19 +39,36 @@ fn Draft.add_ballot(edit self, members: Members, ranking: Str) {
   @ballots.push(Ballot { members, places })
 }
 
-// Refuses the line that makes the order impossible, so that some agenda is always permitted.
-fn Draft.add_order(edit self, text: Str) {
-  for (earlier, later) in @known_proposals().read_order(text) { @precedes[earlier][later] = true }
-  names = @known_proposals().names
-  order = graph.Graph.filled_by(names.size, (edges, earlier) => {
-    for later in 0..names.size {
-      if @precedes[earlier][later] { edges.add(later) }
-    }
-  })
+// Fails unless some agenda keeps all these orders.
+fn check_possible(names: Names, precedes: Relation) {
+  claim if succeeds { permits_an_agenda(names.size, precedes) }
 
-  _ = order.reverse_toposort() catch cycle {
+  var pairs = List<(Int, Int)>()
+  for earlier in 0..names.size {
+    invariant every done in 0..earlier { lists_orders_of(pairs, precedes, done, names.size) }
+
+    for later in 0..names.size {
+      invariant every done in 0..earlier { lists_orders_of(pairs, precedes, done, names.size) }
+      invariant lists_orders_of(pairs, precedes, earlier, later)
+
+      if precedes[earlier][later] { pairs.push((earlier, later)) }
+    }
+  }
+
+  order = graph.Graph.from_edges(names.size, pairs) else panic("each pair is of two proposals")
+  last_first = order.reverse_toposort() catch cycle {
     fail Problem.circular_order((cycle.nodes + [cycle.nodes[0]]).map(proposal => names[proposal]))
   }
+
+  proof sorted_order_is_kept(names.size, precedes, last_first)
+}
+
+// Refuses the line that makes the order impossible, so that some agenda is always permitted.
+fn Draft.add_order(edit self, text: Str) {
+  var precedes = @precedes
+  for (earlier, later) in @known_proposals().read_order(text) { precedes[earlier][later] = true }
+  check_possible(@known_proposals().names, precedes)
+  @precedes = precedes
 }
 
 fn Draft.add_line(edit self, bytes: [u8]) {
@@ -60,7 +86,9 @@ fn Draft.add_line(edit self, bytes: [u8]) {
   match unicode.words(unicode.name_key(label))[..] {
     ["proposals"] => {
       if @proposals is not none { fail Problem.repeated_line("proposals") }
-      @proposals = Proposals.read(value)
+      proposals = Proposals.read(value)
+      proof no_order_is_possible(proposals.names.size)
+      @proposals = proposals
     }
     ["majority"] => {
       if @majority is not none { fail Problem.repeated_line("majority") }
@@ -83,6 +111,8 @@ fn Draft.add_line(edit self, bytes: [u8]) {
 }
 
 fn Draft.finish(take self) -> Meeting {
+  claim if succeeds { permits_an_agenda(result.proposals.size, result.precedes) }
+
   proposals = @proposals else fail Problem.missing_line("proposals")
   rule = @majority else fail Problem.missing_line("majority")
   if @ballots.is_empty() { fail Problem.no_rankings }
@@ -90,6 +120,8 @@ fn Draft.finish(take self) -> Meeting {
 }
 
 pub fn read(file: [u8]) -> Meeting {
+  claim if succeeds { permits_an_agenda(result.proposals.size, result.precedes) }
+
   contents = file.strip_prefix("\u{feff}") else file
   var draft = Draft {}, line = 0
   for bytes in contents.split('\n') {

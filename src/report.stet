@@ -1,5 +1,6 @@
 // Writes what the working group reads.
 import unicode
+import ./contest { permits_an_agenda }
 import ./counting { Outcome }
 import ./explanation
 import ./meeting { Meeting }
@@ -43,6 +44,8 @@ fn by_wins(meeting: Meeting, outcome: Outcome) -> List<Int> {
 }
 
 fn counts(meeting: Meeting, outcome: Outcome) -> Text {
+  proved require outcome.agendas > 0
+
   var rows: List<List<Text>> = [["Proposal", "Agendas won", "Share"]]
   for proposal in by_wins(meeting, outcome) {
     wins = outcome.wins[proposal]
@@ -65,6 +68,8 @@ fn examples(meeting: Meeting, outcome: Outcome) -> Text {
 }
 
 pub fn write(meeting: Meeting) -> Text {
+  proved require permits_an_agenda(meeting.proposals.size, meeting.precedes)
+
   contest = meeting.contest()
   outcome = counting.count(contest)
   sections = [

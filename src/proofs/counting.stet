@@ -365,3 +365,14 @@ proof fn first_terms_are_within_sum(limit: Int, taken: Int, f: fn(Int) -> Int) {
   require 0 <= taken <= limit, every i in 0..limit { f(i) >= 0 }
   claim 0 <= range_list(0, taken).sum(f) <= range_list(0, limit).sum(f)
 }
+
+proof fn possible_order_is_counted(contest: Contest) {
+  claim if permits_an_agenda(contest.size, contest.precedes) { agendas_permitted(contest) > 0 }
+
+  prove every agenda: [Int] {
+    if keeps_order(contest.size, contest.precedes, agenda) { agendas_permitted(contest) > 0 }
+  } by {
+    permitted_keeps_order(contest, agenda)
+    winners_are_counted(contest)
+  }
+}
