@@ -53,11 +53,12 @@ fn shortest_chain(contest: Contest, step: Step, start: Int, goal: Int) -> List<I
   while done < reached.size {
     invariant 0 <= done <= reached.size and not reached[..done].has(goal)
     invariant are_chains_to(contest, step, chains, start, reached)
+    decreases contest.size - done
+
+    // So once all are done, no step leads out of `reached`.
     invariant every at in 0..done {
       has_steps_from(contest, step, reached, reached[at], contest.size)
     }
-
-    decreases contest.size - done
 
     proof reached_are_few(contest, step, chains, start, reached)
     (last, chain) = (reached[done], chains[done])
@@ -69,7 +70,6 @@ fn shortest_chain(contest: Contest, step: Step, start: Int, goal: Int) -> List<I
       invariant has_steps_from(contest, step, reached, last, next)
 
       if reached.has(next) or not is_step(contest, step, last, next) { continue }
-      proof reached_are_few(contest, step, chains, start, reached)
       reached.push(next)
       chains.push(chain + [next])
     }
@@ -82,7 +82,7 @@ fn shortest_chain(contest: Contest, step: Step, start: Int, goal: Int) -> List<I
 }
 
 // The last proposal of a circle is followed by the first.
-pub fn Circle.after(self, at: Int) -> Int { @proposals[(at + 1) % @proposals.size] }
+spec fn Circle.after(self, at: Int) -> Int { @proposals.get(at + 1) else @proposals.first() else 0 }
 
 // Whether each step of a circle is as its kind says.
 pub spec fn is_true_of(contest: Contest, circle: Circle) -> Bool {
@@ -121,20 +121,12 @@ fn circle_through(contest: Contest, one: Int, other: Int) -> Circle {
   // One of them displaces the other, and a chain back from the loser closes the circle.
   (victor, loser) = if contest.displaces[one][other] { (one, other) } else { (other, one) }
   if shortest_chain(contest, :displacing, loser, victor) is some(chain) {
-    proof chain_closes(
-      contest,
-      :displacing,
-      Circle { kind: :decisive, proposals: chain },
-      loser,
-      victor,
-    )
     return Circle { kind: :decisive, proposals: chain }
   }
 
   proof winner_has_a_chain(contest, loser, victor)
   chain = shortest_chain(contest, :holding, loser, victor)
     else panic("a possible winner has a chain to every other proposal")
-  proof chain_closes(contest, :holding, Circle { kind: :mixed, proposals: chain }, loser, victor)
   Circle { kind: :mixed, proposals: chain }
 }
 
@@ -162,17 +154,13 @@ fn candidates_for(contest: Contest, winners: [Int]) -> List<Circle> {
   claim every circle in result { is_true_of(contest, circle) }
   claim every at in 1..winners.size { are_joined(result, winners[0], winners[at]) }
 
-  proof winners_are_few(contest, winners)
   var candidates = List<Circle>()
   for at, other in winners {
-    invariant candidates.size <= at * max_proposals
     invariant every circle in candidates { is_true_of(contest, circle) }
     invariant every done in 1..at { are_joined(candidates, winners[0], winners[done]) }
 
     for before, one in winners[..at] {
-      invariant candidates.size <= at * max_proposals + before
       invariant every circle in candidates { is_true_of(contest, circle) }
-      invariant every done in 1..at { are_joined(candidates, winners[0], winners[done]) }
       invariant if before > 0 { are_joined(candidates, winners[0], other) }
 
       candidates.push(circle_through(contest, one, other))
@@ -222,15 +210,10 @@ pub fn linking(contest: Contest, winners: [Int]) -> List<Circle> {
   claim are_plainest_first(result)
 
   var candidates = candidates_for(contest, winners)
-  spec unsorted = candidates
   candidates.sort_by(circle => (circle.kind != :decisive, circle.proposals.size))
-  prove are_plainest_first(candidates)
-  prove every at in 1..winners.size { are_joined(candidates, winners[0], winners[at]) }
 
   var groups: Groups = arrays.filled_by(proposal => proposal), circles = List<Circle>()
   for at, circle in candidates {
-    invariant circles.size <= at and are_plainest_first(circles)
-    invariant every shown in circles { is_true_of(contest, shown) }
     invariant every shown in circles {
       every later in at..candidates.size { is_as_plain(shown, candidates[later]) }
     }
@@ -246,34 +229,19 @@ pub fn linking(contest: Contest, winners: [Int]) -> List<Circle> {
     }
 
     on_circle = circle.proposals.filter(proposal => winners.has(proposal))
-    spec shown_before = circles
-    if link(edit groups, on_circle) { circles.push(circle) }
-    prove every proposal: Int {
-      if is_shown(shown_before, proposal) { is_shown(circles, proposal) }
-    }
+    is_new = link(edit groups, on_circle)
+    if is_new { circles.push(circle) }
 
+    // Two winners on a circle that's left out were linked already, so they're shown already.
     prove every other in 1..winners.size {
-      if circle.proposals.has(winners[0]) and circle.proposals.has(winners[other]) {
-        is_shown(circles, winners[0]) and is_shown(circles, winners[other])
-      }
-    } by {
-      if circle.proposals.has(winners[0]) and circle.proposals.has(winners[other]) {
-        prove winners[0] != winners[other]
-        prove on_circle.has(winners[0]) and on_circle.has(winners[other])
-        if circles.size == shown_before.size {
-          prove is_linked(groups, winners[0]) and is_linked(groups, winners[other])
-        }
+      if not is_new and circle.proposals.has(winners[0]) and circle.proposals.has(winners[other]) {
+        is_linked(groups, winners[0]) and is_linked(groups, winners[other])
       }
     }
   }
 
-  prove candidates[..candidates.size] == candidates
   prove every other in 1..winners.size {
     is_shown(circles, winners[0]) and is_shown(circles, winners[other])
-  }
-
-  prove if winners.size > 1 {
-    is_shown(circles, winners[0]) and is_shown(circles, winners[1])
   }
 
   circles

@@ -38,7 +38,7 @@ fn describe(meeting: Meeting, contest: Contest, circle: Circle) -> Text {
   steps = if circle.kind == :standoff { 1 } else { circle.proposals.size }
   var text = "  {title}: {meeting.list_names(circle.proposals)}\n"
   for at, proposal in circle.proposals[..steps] {
-    text.add(step(meeting, contest, proposal, circle.after(at)))
+    text.add(step(meeting, contest, proposal, circle.proposals[(at + 1) % circle.proposals.size]))
   }
 
   text

@@ -68,20 +68,8 @@ pub fn Meeting.contest(self) -> Contest {
 
   var displaces = no_pairs
   for challenger in 0..@proposals.size {
-    invariant favors_the_preferred(@ballots, displaces)
-
     for survivor in 0..@proposals.size {
-      invariant favors_the_preferred(@ballots, displaces)
-
       displaces[challenger][survivor] = @majority.is_met(@tally(challenger, survivor))
-    }
-  }
-
-  prove every one in 0..@proposals.size {
-    every other in 0..@proposals.size {
-      if displaces[one][other] {
-        preferring(@ballots, one, other) > preferring(@ballots, other, one)
-      }
     }
   }
 

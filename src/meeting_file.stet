@@ -48,9 +48,6 @@ fn check_possible(names: Names, precedes: Relation) {
     invariant every done in 0..earlier { lists_orders_of(pairs, precedes, done, names.size) }
 
     for later in 0..names.size {
-      invariant every done in 0..earlier { lists_orders_of(pairs, precedes, done, names.size) }
-      invariant lists_orders_of(pairs, precedes, earlier, later)
-
       if precedes[earlier][later] { pairs.push((earlier, later)) }
     }
   }

@@ -43,31 +43,10 @@ proof fn reached_are_few(
   pigeonhole_in_range(reached, proposal => proposal, 0, contest.size)
 }
 
-proof fn chain_stays(
-  contest: Contest,
-  step: Step,
-  reached: [Int],
-  chain: [Int],
-  start: Int,
-  goal: Int,
-) {
-  require reached.has(start), is_chain(contest, step, chain, start, goal)
-  require every first in reached { has_steps_from(contest, step, reached, first, contest.size) }
-  claim reached.has(goal)
-
-  if chain.size > 1 {
-    chain_stays(contest, step, reached, chain[..chain.size - 1], start, chain[chain.size - 2])
-  }
-}
-
 proof fn no_chain_leaves(contest: Contest, step: Step, reached: [Int], start: Int, goal: Int) {
   require reached.has(start), not reached.has(goal)
   require every first in reached { has_steps_from(contest, step, reached, first, contest.size) }
-  claim every chain: [Int] { not is_chain(contest, step, chain, start, goal) } by {
-    if is_chain(contest, step, chain, start, goal) {
-      chain_stays(contest, step, reached, chain, start, goal)
-    }
-  }
+  claim every chain: [Int] { not is_chain(contest, step, chain, start, goal) }
 }
 
 // The chain from the survivor of `order` to one of its proposals, by way of the votes that were
@@ -116,22 +95,6 @@ proof fn winner_has_a_chain(contest: Contest, winner: Int, goal: Int) {
   }
 }
 
-proof fn chain_closes(contest: Contest, step: Step, circle: Circle, loser: Int, victor: Int) {
-  require is_one_way(contest), is_chain(contest, step, circle.proposals, loser, victor)
-  require contest.displaces[victor][loser]
-  require match step {
-    :displacing => circle.kind == :decisive
-    :holding =>
-      circle.kind == :mixed and not is_chain(contest, :displacing, circle.proposals, loser, victor)
-  }
-
-  claim is_true_of(contest, circle)
-
-  last = circle.proposals.size - 1
-  prove circle.after(last) == loser
-  prove every at in 1..last + 1 { circle.after(at - 1) == circle.proposals[at] }
-}
-
 spec fn are_joined(circles: [Circle], one: Int, other: Int) -> Bool {
   any circle in circles { circle.proposals.has(one) and circle.proposals.has(other) }
 }
@@ -139,11 +102,4 @@ spec fn are_joined(circles: [Circle], one: Int, other: Int) -> Bool {
 spec fn is_linked(groups: Groups, proposal: Int) -> Bool {
   0 <= proposal < max_proposals
     and any other in 0..max_proposals { other != proposal and groups[other] == groups[proposal] }
-}
-
-proof fn winners_are_few(contest: Contest, winners: [Int]) {
-  require are_the_winners(contest, winners)
-  claim winners.size <= contest.size
-
-  pigeonhole_in_range(winners, winner => winner, 0, contest.size)
 }

@@ -1,14 +1,6 @@
 // Why `all_lists` has each list once.
 part of contest
 
-proof fn count_after_first(first: Int, lists: [List<Int>], list: [Int]) {
-  require list.size > 0
-  claim lists.map(rest => [first] + rest).count(other => other == list)
-    == if first == list[0] { lists.count(other => other == list[1..]) } else { 0 }
-
-  if lists.size > 0 { count_after_first(first, lists[..lists.size - 1], list) }
-}
-
 proof fn count_with_first(choices: Int, lists: [List<Int>], list: [Int]) {
   require choices >= 0, list.size > 0
   claim range_list(0, choices)
@@ -16,9 +8,5 @@ proof fn count_with_first(choices: Int, lists: [List<Int>], list: [Int]) {
       .count(other => other == list)
     == if 0 <= list[0] < choices { lists.count(other => other == list[1..]) } else { 0 }
 
-  if choices > 0 {
-    count_with_first(choices - 1, lists, list)
-    count_after_first(choices - 1, lists, list)
-    prove range_list(0, choices) == range_list(0, choices - 1) + [choices - 1]
-  }
+  if choices > 0 { count_with_first(choices - 1, lists, list) }
 }

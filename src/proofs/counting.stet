@@ -293,11 +293,6 @@ spec fn most_ways(steps: Int) -> Int {
   if steps <= 0 { 1 } else { max_proposals * most_ways(steps - 1) }
 }
 
-proof fn most_ways_fit(steps: Int) {
-  require steps <= max_proposals
-  claim most_ways(steps) <= most_agendas by { cases steps }
-}
-
 proof fn finishes_are_few(contest: Contest, waiting: Waiting, survivor: Int, goal: Int) {
   decreases (waiting, max_proposals + 1)
   claim 0 <= finishes(contest, waiting, survivor, goal) <= most_ways(waiting.count_ones())
@@ -335,7 +330,6 @@ proof fn row_fits(contest: Contest, waiting: Waiting, survivor: Int, goal: Int, 
   claim 0 <= finishes_below(contest, waiting, survivor, goal, limit) <= Int.max_value()
 
   finishes_below_are_few(contest, waiting, survivor, goal, limit)
-  most_ways_fit(waiting.count_ones() - 1)
 }
 
 proof fn size_by_first(firsts: [Int], lists: [List<Int>]) {
@@ -358,7 +352,6 @@ proof fn counts_fit(contest: Contest, goal: Int) {
   claim 0 <= agendas_won(contest, goal) <= most_agendas
 
   lists_are_few(contest.size, contest.size)
-  most_ways_fit(contest.size)
 }
 
 proof fn first_terms_are_within_sum(limit: Int, taken: Int, f: fn(Int) -> Int) {

@@ -29,7 +29,6 @@ proof fn sorted_order_is_kept(size: Int, precedes: Relation, last_first: [u32]) 
 
   agenda = range_list(0, size).map(at => Int(last_first[size - 1 - at]))
   prove every at in 0..size { agenda[size - 1 - at] == last_first[at] }
-  prove every proposal in 0..size { agenda.has(proposal) }
   pigeonhole(range_list(0, size), proposal => proposal, agenda)
   prove lists_each_once(size, agenda)
   prove keeps_order(size, precedes, agenda)
