@@ -1,5 +1,5 @@
 import ./meeting_file
-import ./model { Group, Rule, letters, random_group }
+import ./model { Faction, Group, Rule, letters, random_group }
 import ./report
 
 fn why_for(file: Str) -> Text {
@@ -174,9 +174,7 @@ fn expect_just_enough_to_link(shown: [PrintedCircle], winners: [Int]) {
 }
 
 // Returns the circles that were shown.
-fn expect_true_explanation(group: Group) -> List<PrintedCircle> {
-  won = group.agendas_by_winner()
-  winners = group.proposals().filter(proposal => won[proposal].size > 0)
+fn expect_explained(group: Group, winners: [Int]) -> List<PrintedCircle> {
   printed = report.write(meeting_file.read(group.file()))
   sections = printed.split_text("\n\n")
   paragraphs = sections[4..sections.size - 1]
@@ -198,6 +196,11 @@ fn expect_true_explanation(group: Group) -> List<PrintedCircle> {
   shown
 }
 
+fn expect_true_explanation(group: Group) -> List<PrintedCircle> {
+  won = group.agendas_by_winner()
+  expect_explained(group, group.proposals().filter(proposal => won[proposal].size > 0))
+}
+
 type FewProposals = Int where 1 <= it <= 6
 
 test "the explanation is true, and covers every winner" (
@@ -212,6 +215,16 @@ test "the explanation is true, and covers every winner, at each size up to fifte
   size = each(7..=15)
   rule = each(Rule.simple, :over_sixty)
   _ = expect_true_explanation(random_group(size, rule, u32(size)))
+}
+
+test "fifteen possible winners are all explained" {
+  // There are too many agendas for the model, but by symmetry every proposal can win.
+  factions = List.filled_by(15, turn => {
+    Faction { members: 1, scores: List.filled_by(15, proposal => (proposal + turn) % 15) }
+  })
+
+  group = Group { size: 15, rule: each(:simple, :two_thirds, :unanimous), factions, required: [] }
+  _ = expect_explained(group, group.proposals())
 }
 
 // Otherwise a change to the model could leave the tests above with nothing hard to check.
