@@ -34,9 +34,11 @@
 - A percentage is a whole number. Two thirds is written `2/3`.
 - Required orders that contradict each other are refused, so at least one agenda is permitted.
 - `order: A before B, C before D` is refused, since it could be one chain or two rules.
-- A line with a control character other than a tab is refused, even if it's a comment.
+- A line with a control character other than a tab is refused, even if it's a comment. A line may
+  end in CR LF.
 - The example is the winner's first agenda in dictionary order, taking proposals as they were listed.
 - Proposals are shown with most wins first, and ties as they were listed.
+- A share is rounded to the nearest tenth of a percent, and a half goes to the even digit.
 - A share that would round to none or to all, and isn't, is shown as `<0.1%` or `>99.9%`.
 - Not every circle is shown, only enough to link all the possible winners. Circles whose every step
   is decisive come first, and then shorter ones. A circle may include a proposal that can't win.

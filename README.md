@@ -76,19 +76,37 @@ and with 3 if output was lost. Fifteen proposals take a fraction of a second.
 
 ## What's proved, and what's only tested
 
-These are proved for every meeting, whenever the program gets as far as an answer:
+These are proved for every meeting:
 
 - Each proposal's count is exactly the number of permitted agendas that it wins, and the counts add
   up exactly to the number of permitted agendas.
-- Every proposal that can win has an example agenda, which is permitted and which it wins. A replay
-  finds its survivors by the same rule.
+- Every proposal that can win has an example agenda, which is permitted and which it wins.
 - The result is found to be independent of the agenda when one proposal wins under every permitted
   agenda, and only then.
 - Each vote is tallied as the rankings say, and a challenger displaces the survivor exactly when it
   has the required majority. A tie or a minority never displaces the survivor.
+- Once a replay's names have been read, it's refused exactly when the agenda isn't one of those that
+  are counted. It finds its survivors by the same rule as the counts.
+- When order matters, no proposal displaces every rival, and every possible winner is in one of the
+  circles or standoffs that are found. Each step of those is true. Decisive circles come first, and
+  then shorter ones.
+- The threats that are found for a certain winner are just the rivals that it can't displace.
+- A file that's accepted permits at least one agenda.
+- Counting, finding the examples and finding the circles always end, with no crash and no overflow.
 
-Reading the file, printing those results, refusing to replay an agenda that isn't permitted, and
-finding the circles are only tested. The printed counts, examples and verdict are compared with a
-model that holds every possible meeting of up to five proposals, and a script runs fifteen through
-the built program. That the program always reaches an answer is only tested too. Arithmetic is
-checked for overflow as it runs, where that isn't proved.
+The proofs start from the rankings, majority and orders as they were read, and stop at the results
+before they're put into words. These are only tested:
+
+- **Reading the file and a replay's names,** including that a mistake is refused with its reason, and
+  that a correct file is accepted.
+- **Everything that's printed.** The report and the replay are compared with a model that holds every
+  permitted meeting vote by vote. That covers the verdict, the ground rules, the counts, shares and
+  order of the rows, the examples, each sentence of the explanation, and the grid. The model tries
+  any required order for up to six proposals, and for seven to fifteen, orders that leave under
+  2,000 agendas. Every order of up to five proposals is replayed. Fifteen with no required order are
+  tried on rankings whose answer is known by symmetry, in a test and through the built program.
+- **Which example and which circles are chosen:** that the example is the first in dictionary order,
+  that each circle takes a shortest way round, and that the circles link all the winners to each
+  other with none that adds nothing.
+- **That reading, tallying, replaying and printing never crash.** Their arithmetic and indexes are
+  checked as the program runs, so a slip there would stop it and not give a wrong number.
