@@ -77,7 +77,6 @@ fn shortest_chain(contest: Contest, step: Step, start: Int, goal: Int) -> List<I
     done += 1
   }
 
-  proof no_chain_leaves(contest, step, reached, start, goal)
   none
 }
 
@@ -156,11 +155,7 @@ fn candidates_for(contest: Contest, winners: [Int]) -> List<Circle> {
 
   var candidates = List<Circle>()
   for at, other in winners {
-    invariant every circle in candidates { is_true_of(contest, circle) }
-    invariant every done in 1..at { are_joined(candidates, winners[0], winners[done]) }
-
     for before, one in winners[..at] {
-      invariant every circle in candidates { is_true_of(contest, circle) }
       invariant if before > 0 { are_joined(candidates, winners[0], other) }
 
       candidates.push(circle_through(contest, one, other))

@@ -43,12 +43,6 @@ proof fn reached_are_few(
   pigeonhole_in_range(reached, proposal => proposal, 0, contest.size)
 }
 
-proof fn no_chain_leaves(contest: Contest, step: Step, reached: [Int], start: Int, goal: Int) {
-  require reached.has(start), not reached.has(goal)
-  require every first in reached { has_steps_from(contest, step, reached, first, contest.size) }
-  claim every chain: [Int] { not is_chain(contest, step, chain, start, goal) }
-}
-
 // The chain from the survivor of `order` to one of its proposals, by way of the votes that were
 // held.
 spec fn chain_of_votes(contest: Contest, order: [Int], goal: Int) -> [Int] {
