@@ -4,7 +4,6 @@
 // held against the survivor that it displaced and against all that came later, and so on back to
 // the opening. So a chain of such steps leads from any possible winner to every other proposal, and
 // any two possible winners are in a circle together.
-import arrays
 import ./contest {
   Contest, all_lists, are_the_winners, can_win, is_one_way, is_won_by, max_proposals,
   permitted_lists_each_once, survivor_of,
@@ -207,7 +206,8 @@ pub fn linking(contest: Contest, winners: [Int]) -> List<Circle> {
   var candidates = candidates_for(contest, winners)
   candidates.sort_by(circle => (circle.kind != :decisive, circle.proposals.size))
 
-  var groups: Groups = arrays.filled_by(proposal => proposal), circles = List<Circle>()
+  var groups: Groups = [0; max_proposals], circles = List<Circle>()
+  for proposal in 0..max_proposals { groups[proposal] = proposal }
   for at, circle in candidates {
     invariant every shown in circles {
       every later in at..candidates.size { is_as_plain(shown, candidates[later]) }
