@@ -50,6 +50,13 @@ test "nobody votes twice" {
     == "4: 'ann LEE' already has a ranking"
 }
 
+test "nobody votes twice because a pasted name has a zero-width space" {
+  expect read(heading + "member Ann: A > B > C\nmember Ann\u{200b}: A > B > C") fails Mistake {
+    line: 4,
+    problem: :repeated_member("Ann\u{200b}"),
+  }
+}
+
 test "a line that isn't understood is never skipped" {
   line = each("Ann: A > B > C", "A > B > C", "ordre: A before B", "3: A > B > C", ":")
   expect read(heading + line) fails Mistake { line: 3, problem: :unknown_line }
