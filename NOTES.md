@@ -29,6 +29,8 @@
 
 ## Other rules that a user would notice
 - Keywords and names match in any case and spacing. The report spells names as `proposals:` does.
+- Characters that aren't drawn, such as a zero-width space, don't tell two names apart, and aren't a
+  name by themselves.
 - A named member may have only one ranking. There has to be at least one ranking.
 - A vote in which everyone abstains keeps the survivor.
 - A percentage is a whole number. Two thirds is written `2/3`.

@@ -92,10 +92,9 @@ fn Draft.add_line(edit self, bytes: [u8]) {
       @majority = phrases.read_majority(value)
     }
     ["order"] => @add_order(value)
-    ["member"] => fail Problem.blank_name
     ["member", ..] => {
-      name = unicode.words(label)[1..].join(" ")
-      if not @member_keys.add(unicode.name_key(name)) { fail Problem.repeated_member(name) }
+      name = phrases.read_name(unicode.words(label)[1..].join(" "))
+      if not @member_keys.add(phrases.key_of(name)) { fail Problem.repeated_member(name) }
       @add_ballot(1, value)
     }
     [count, "member" | "members"] => {

@@ -8,10 +8,19 @@ import ./problem { Problem }
 // Leaves one space between words, and none at the ends.
 fn tidy(text: Str) -> Text { unicode.words(text).join(" ") }
 
-fn read_name(text: Str) -> Text {
-  name = tidy(text)
-  if name.is_empty() { fail Problem.blank_name }
-  name
+// Two names have the same key if they differ only in case, spacing or characters that aren't drawn.
+pub fn key_of(name: Str) -> Text {
+  var visible = ""
+  for c in name.chars {
+    if not unicode.is_default_ignorable(c) { visible.push_char(c) }
+  }
+
+  unicode.name_key(tidy(visible))
+}
+
+pub fn read_name(text: Str) -> Text {
+  if key_of(text).is_empty() { fail Problem.blank_name }
+  tidy(text)
 }
 
 fn is_before(word: Str) -> Bool { word.equals_no_case_ascii("before") }
@@ -25,7 +34,7 @@ pub fn Proposals.of(names: Names) -> Proposals {
 
   var numbers = Map<Text, Int>()
   for proposal, name in names {
-    key = unicode.name_key(name)
+    key = key_of(name)
     if numbers.has(key) { fail Problem.repeated_proposal(name) }
     numbers[key] = proposal
   }
@@ -50,7 +59,7 @@ fn Proposals.find(self, text: Str) -> Int {
   claim if succeeds { 0 <= result < @names.size }
 
   name = read_name(text)
-  @numbers.get(unicode.name_key(name)) else fail Problem.unknown_proposal(name)
+  @numbers.get(key_of(name)) else fail Problem.unknown_proposal(name)
 }
 
 fn Proposals.check_each_once(self, listed: [Int]) {
