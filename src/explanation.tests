@@ -45,6 +45,13 @@ test "a larger majority turns close votes into standoffs" {
     """
 }
 
+test "a proposal in a circle isn't promised a win that it can't have" {
+  // Only B displaces C. The agenda A, B, C knocks B out before they meet, and C still loses.
+  meeting = meeting_file.read(rotated + "majority: 2/3")
+  expect counting.count(meeting.contest()).wins[2] == 0
+  expect not why_for(rotated + "majority: 2/3").contains("can win if")
+}
+
 test "a majority that nobody reaches leaves only standoffs" {
   expect why_for(rotated + "majority: 80%") == """
     Why the order matters
