@@ -84,6 +84,20 @@ pub spec fn is_won_by(contest: Contest, agenda: [Int], goal: Int) -> Bool {
   is_permitted(contest, agenda) and survivor_of(contest, agenda) == goal
 }
 
+// Once the last survivor has come up, it's the survivor after every vote.
+pub proof fn winner_stays(contest: Contest, order: [Int], taken: Int) {
+  require is_in_order(contest, order), 0 < taken <= order.size
+  require order[..taken].has(survivor_of(contest, order))
+  claim survivor_of(contest, order[..taken]) == survivor_of(contest, order)
+
+  if taken < order.size {
+    earlier = order[..order.size - 1]
+    prove may_follow(contest, earlier, order[order.size - 1])
+    prove earlier[..taken] == order[..taken]
+    winner_stays(contest, earlier, taken)
+  }
+}
+
 // Every list of this length whose items are in `0..choices`, once each.
 pub spec fn all_lists(choices: Int, length: Int) -> [List<Int>] {
   if length <= 0 { return [[]] }

@@ -3,7 +3,7 @@ import unicode
 import ./circles { Circle }
 import ./contest {
   Contest, all_lists, are_the_winners, can_win, is_one_way, is_won_by, permitted_lists_each_once,
-  survivor_of,
+  survivor_of, is_permitted, winner_stays,
 }
 import ./counting { Outcome }
 import ./meeting { Meeting }
@@ -42,6 +42,21 @@ fn describe(meeting: Meeting, contest: Contest, circle: Circle) -> Text {
   }
 
   text
+}
+
+// What's said of circles: a rival that displaces an agenda's winner is out before that comes up.
+pub proof fn threat_is_out_first(contest: Contest, agenda: [Int], at: Int, rival: Int) {
+  require is_one_way(contest), is_permitted(contest, agenda), 0 <= at < agenda.size
+  require agenda[at] == survivor_of(contest, agenda)
+  require contest.has(rival), contest.displaces[rival][agenda[at]]
+  claim agenda[..at].has(rival) and survivor_of(contest, agenda[..at]) != rival
+
+  permitted_lists_each_once(contest, agenda)
+  winner_stays(contest, agenda, at + 1)
+  if agenda.find(rival) is some(later) and later > at {
+    winner_stays(contest, agenda, later)
+    winner_stays(contest, agenda, later + 1)
+  }
 }
 
 fn why_order_matters(meeting: Meeting, contest: Contest, winners: [Int]) -> Text {

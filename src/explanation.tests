@@ -156,7 +156,9 @@ fn read_circle(group: Group, paragraph: Str) -> PrintedCircle {
 fn expected_introduction(shown: [PrintedCircle]) -> Text {
   var text = "Why the order matters\n  No proposal can displace every rival."
   if shown.any(circle => circle.proposals.size > 2) {
-    text.add("\n  In a circle, a proposal can win if its threat is knocked out before they meet.")
+    text.add(
+      "\n  A proposal can win only if each rival that displaces it is knocked out before they meet."
+    )
   }
 
   if shown.any(circle => circle.standoffs > 0) {
