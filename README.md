@@ -41,7 +41,7 @@ and the report is:
 
     Why the order matters
       No proposal can displace every rival.
-      In a circle, a proposal can win if its threat is knocked out before they meet.
+      A proposal can win only if each rival that displaces it is knocked out before they meet.
 
       Circle: Protobuf, JSON, CBOR
         Protobuf displaces JSON, 6 to 2.
@@ -90,6 +90,7 @@ These are proved for every meeting:
 - When order matters, no proposal displaces every rival, and every possible winner is in one of the
   circles or standoffs that are found. Each step of those is true. Decisive circles come first, and
   then shorter ones.
+- An agenda's winner never meets a rival that displaces it, since each is knocked out earlier.
 - The threats that are found for a certain winner are just the rivals that it can't displace.
 - A file that's accepted permits at least one agenda.
 - Counting, finding the examples and finding the circles always end, with no crash and no overflow.

@@ -17,7 +17,7 @@ Example agendas
 
 Why the order matters
   No proposal can displace every rival.
-  In a circle, a proposal can win if its threat is knocked out before they meet.
+  A proposal can win only if each rival that displaces it is knocked out before they meet.
 
   Circle: Protobuf, JSON, CBOR
     Protobuf displaces JSON, 6 to 2.

@@ -73,7 +73,9 @@ fn why_order_matters(meeting: Meeting, contest: Contest, winners: [Int]) -> Text
   found = circles.linking(contest, winners)
   var text = "Why the order matters\n  No proposal can displace every rival.\n"
   if found.any(circle => circle.kind != :standoff) {
-    text.add("  In a circle, a proposal can win if its threat is knocked out before they meet.\n")
+    text.add(
+      "  A proposal can win only if each rival that displaces it is knocked out before they meet.\n"
+    )
   }
 
   if found.any(circle => circle.kind != :decisive) {

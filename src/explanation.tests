@@ -20,7 +20,7 @@ test "a circle is shown with its votes" {
   expect why_for(rotated + "majority: simple") == """
     Why the order matters
       No proposal can displace every rival.
-      In a circle, a proposal can win if its threat is knocked out before they meet.
+      A proposal can win only if each rival that displaces it is knocked out before they meet.
 
       Circle: B, C, A
         B displaces C, 7 to 2.
@@ -34,7 +34,7 @@ test "a larger majority turns close votes into standoffs" {
   expect why_for(rotated + "majority: 2/3") == """
     Why the order matters
       No proposal can displace every rival.
-      In a circle, a proposal can win if its threat is knocked out before they meet.
+      A proposal can win only if each rival that displaces it is knocked out before they meet.
       In a standoff, whichever is already the survivor stays.
 
       Circle with a standoff: B, C, A
