@@ -43,7 +43,7 @@ fn shortest_chain(contest: Contest, step: Step, start: Int, goal: Int) -> List<I
   claim never panics
   claim terminates
   claim if result is some(chain) {
-    is_chain(contest, step, chain, start, goal)
+    is_chain(contest, step, chain, start, goal) and chain.all_distinct(proposal => proposal)
   } else {
     every chain: [Int] { not is_chain(contest, step, chain, start, goal) }
   }
@@ -82,12 +82,13 @@ fn shortest_chain(contest: Contest, step: Step, start: Int, goal: Int) -> List<I
 // The last proposal of a circle is followed by the first.
 spec fn Circle.after(self, at: Int) -> Int { @proposals.get(at + 1) else @proposals.first() else 0 }
 
-// Whether each step of a circle is as its kind says.
+// Whether a circle has no proposal twice, and each of its steps is as its kind says.
 pub spec fn is_true_of(contest: Contest, circle: Circle) -> Bool {
   opaque
 
   size = circle.proposals.size
   if size < 2 or circle.proposals.any(proposal => not contest.has(proposal)) { return false }
+  if not circle.proposals.all_distinct(proposal => proposal) { return false }
   holds = every at in 0..size {
     not contest.displaces[circle.after(at)][circle.proposals[at]]
   }

@@ -13,7 +13,10 @@ spec fn are_chains_to(
     and reached.has(start)
     and reached.all_distinct(proposal => proposal)
     and every at in 0..reached.size {
-      is_chain(contest, step, chains[at], start, reached[at]) and chains[at].size <= at + 1
+      is_chain(contest, step, chains[at], start, reached[at])
+        and chains[at].size <= at + 1
+        and chains[at].all_distinct(proposal => proposal)
+        and every proposal in chains[at] { reached.has(proposal) }
     }
 }
 
