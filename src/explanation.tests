@@ -67,6 +67,45 @@ test "a majority that nobody reaches leaves only standoffs" {
     """
 }
 
+test "a circle isn't blamed if the required order keeps two of its proposals apart" {
+  // B, C, A is a circle too, but D puts C out before B comes up, so B and C never meet.
+  file = """
+    proposals: A, B, C, D
+    majority: simple
+    order: C before D before B
+    1 member: A > B > D > C
+    1 member: B > D > C > A
+    1 member: D > C > A > B
+    """
+  expect why_for(file).ends_with("""
+
+      Circle: B, D, A
+        B displaces D, 2 to 1.
+        D displaces A, 2 to 1.
+        A displaces B, 2 to 1.
+
+    """)
+}
+
+test "a standoff isn't blamed if the required order lets it go only one way" {
+  // B is never the survivor when C comes up. It wins because A holds off C, and B displaces A.
+  file = """
+    proposals: A, B, C
+    majority: simple
+    order: C before B
+    1 member: B > A > C
+    1 member: C > B > A
+    """
+  expect why_for(file).ends_with("""
+
+      Circle with a standoff: B, A, C
+        B displaces A, 2 to 0.
+        A and C split 1 to 1, so neither displaces the other.
+        C and B split 1 to 1, so neither displaces the other.
+
+    """)
+}
+
 test "a winner that displaces every rival" {
   expect why_for(rotated + "majority: simple\n2 members: A > B = C")
     == "Why the order doesn't matter\n  A displaces every rival head to head.\n"
