@@ -5,7 +5,7 @@
 // the opening. So a chain of such steps leads from any possible winner to every other proposal, and
 // any two possible winners are in a circle together.
 import ./contest {
-  Contest, all_lists, are_the_winners, can_win, is_one_way, is_won_by, max_proposals,
+  Contest, all_lists, are_the_winners, can_knock_out, can_win, is_one_way, is_won_by, max_proposals,
   permitted_lists_each_once, survivor_of,
 }
 
@@ -82,7 +82,8 @@ fn shortest_chain(contest: Contest, step: Step, start: Int, goal: Int) -> List<I
 // The last proposal of a circle is followed by the first.
 spec fn Circle.after(self, at: Int) -> Int { @proposals.get(at + 1) else @proposals.first() else 0 }
 
-// Whether a circle has no proposal twice, and each of its steps is as its kind says.
+// Whether a circle has no proposal twice, and each of its steps is as its kind says, and is a vote
+// that some permitted agenda holds.
 pub spec fn is_true_of(contest: Contest, circle: Circle) -> Bool {
   opaque
 
@@ -91,6 +92,7 @@ pub spec fn is_true_of(contest: Contest, circle: Circle) -> Bool {
   if not circle.proposals.all_distinct(proposal => proposal) { return false }
   holds = every at in 0..size {
     not contest.displaces[circle.after(at)][circle.proposals[at]]
+      and can_knock_out(contest, circle.proposals[at], circle.after(at))
   }
 
   has_victory = any at in 0..size { contest.displaces[circle.proposals[at]][circle.after(at)] }

@@ -128,6 +128,23 @@ pub spec fn can_win(contest: Contest, proposal: Int) -> Bool {
   contest.has(proposal) and agendas_won(contest, proposal) > 0
 }
 
+// Whether the last vote of `order` is between these two, and `victor` survives it.
+pub spec fn ends_in_knockout(contest: Contest, order: [Int], victor: Int, loser: Int) -> Bool {
+  if order.size < 2 { return false }
+  (survivor, challenger) = (survivor_of(contest, order[..order.size - 1]), order[order.size - 1])
+  survivor_of(contest, order) == victor
+    and (survivor == victor and challenger == loser or survivor == loser and challenger == victor)
+}
+
+// Whether some permitted agenda has a vote between these two that `victor` survives.
+pub spec fn can_knock_out(contest: Contest, victor: Int, loser: Int) -> Bool {
+  any agenda: [Int] {
+    is_permitted(contest, agenda) and any taken in 0..agenda.size + 1 {
+      ends_in_knockout(contest, agenda[..taken], victor, loser)
+    }
+  }
+}
+
 // Whether a list has each proposal that can win, once, and no other.
 pub spec fn are_the_winners(contest: Contest, winners: [Int]) -> Bool {
   winners.all_distinct(winner => winner)

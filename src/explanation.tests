@@ -246,7 +246,17 @@ fn expect_explained(group: Group, winners: [Int]) -> List<PrintedCircle> {
 
 fn expect_true_explanation(group: Group) -> List<PrintedCircle> {
   won = group.agendas_by_winner()
-  expect_explained(group, group.proposals().filter(proposal => won[proposal].size > 0))
+  shown = expect_explained(group, group.proposals().filter(proposal => won[proposal].size > 0))
+
+  // Each step is a vote that some permitted agenda holds, with that result.
+  knockouts = group.knockouts()
+  for circle in shown {
+    for at, proposal in circle.proposals {
+      expect knockouts.has((proposal, circle.proposals[(at + 1) % circle.proposals.size]))
+    }
+  }
+
+  shown
 }
 
 type FewProposals = Int where 1 <= it <= 6

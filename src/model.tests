@@ -145,3 +145,21 @@ pub fn Group.agendas_by_winner(self) -> List<List<List<Int>>> {
   for agenda in @agendas() { won[@winner(agenda)].push(agenda) }
   won
 }
+
+// Who knocks out whom, in all the votes of all the permitted agendas.
+pub fn Group.knockouts(self) -> Set<(Int, Int)> {
+  var knockouts = Set<(Int, Int)>()
+  for agenda in @agendas() {
+    var survivor = agenda[0]
+    for challenger in agenda[1..] {
+      if @displaces(challenger, survivor) {
+        knockouts.add((challenger, survivor))
+        survivor = challenger
+      } else {
+        knockouts.add((survivor, challenger))
+      }
+    }
+  }
+
+  knockouts
+}
