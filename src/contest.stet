@@ -145,6 +145,14 @@ pub spec fn can_knock_out(contest: Contest, victor: Int, loser: Int) -> Bool {
   }
 }
 
+pub spec fn are_the_knockouts(contest: Contest, knockouts: Relation) -> Bool {
+  every victor in 0..contest.size {
+    every loser in 0..contest.size {
+      knockouts[victor][loser] == can_knock_out(contest, victor, loser)
+    }
+  }
+}
+
 // Whether a list has each proposal that can win, once, and no other.
 pub spec fn are_the_winners(contest: Contest, winners: [Int]) -> Bool {
   winners.all_distinct(winner => winner)

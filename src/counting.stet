@@ -6,10 +6,10 @@
 import ./contest {
   Contest, agendas_permitted, agendas_won, all_lists, are_the_winners, is_in_order, is_permitted,
   is_won_by, keeps_order, max_proposals, may_follow, permits_an_agenda, permitted_keeps_order,
-  survivor_of,
+  survivor_of, Relation, no_pairs, are_the_knockouts, can_knock_out, ends_in_knockout,
 }
 
-part proofs/counting
+part knockouts, proofs/counting, proofs/knockouts
 
 // A set of proposals, with a bit for each.
 type Waiting = Int where 0 <= it < 1 << max_proposals

@@ -1,5 +1,7 @@
 import random
 import ./contest { ProposalCount }
+import ./meeting_file
+import ./model { Rule, random_group }
 import ./samples { all_orders, circle_of_three, contest_of }
 
 // The slow model lists every order, and calls none of the code that it checks.
@@ -88,4 +90,14 @@ test "a proposal that wins two agendas in a trillion still gets its example" {
     agenda = example else panic("every proposal can win")
     expect winner_by_model(contest, agenda) == goal
   }
+}
+
+test "the possible knockouts are those of holding every meeting" (
+  size: FewProposals,
+  rule: Rule,
+  seed: u32,
+) {
+  group = random_group(size, rule, seed)
+  found = possible_knockouts(meeting_file.read(group.file()).contest())
+  expect Set.of(pairs_where(size, (victor, loser) => found[victor][loser])) == group.knockouts()
 }
