@@ -24,7 +24,7 @@
 5. A survivor is displaced when the challenger has the required majority, and only then. It's never
    displaced by a proposal that no more members prefer.
 6. When order matters, every possible winner is in a circle or a standoff that is shown, and every
-   step of those is true of the members' rankings.
+   step of those is true of the members' rankings, and is a vote that some permitted agenda holds.
 7. A file with a mistake in it is refused with the reason, and is never counted on a guess.
 
 ## Other rules that a user would notice
@@ -44,4 +44,6 @@
 - A share that would round to none or to all, and isn't, is shown as `<0.1%` or `>99.9%`.
 - Not every circle is shown, only enough to link all the possible winners. Circles whose every step
   is decisive come first, and then shorter ones. A circle may include a proposal that can't win.
+- Two proposals are shown as a standoff by themselves only if either could be the survivor when they
+  meet. If the required order lets it go just one way, it's shown as a step of a longer circle.
 - If the result is independent of the agenda only because of the required order, the report says so.

@@ -89,7 +89,8 @@ These are proved for every meeting:
   are counted. It finds its survivors by the same rule as the counts.
 - When order matters, no proposal displaces every rival, and every possible winner is in one of the
   circles or standoffs that are found. None has a proposal twice, and each of their steps is true.
-  Decisive circles come first, and then shorter ones.
+  Each step is a vote that some permitted agenda holds, with that result. Decisive circles come
+  first, and then shorter ones.
 - An agenda's winner never meets a rival that displaces it, since each is knocked out earlier.
 - The threats that are found for a certain winner are just the rivals that it can't displace.
 - A file that's accepted permits at least one agenda.

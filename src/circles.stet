@@ -1,74 +1,87 @@
 // Finds the circles of preference that let several proposals win.
 //
-// Say that one proposal holds against another if that one can't displace it. An agenda's winner
-// held against the survivor that it displaced and against all that came later, and so on back to
-// the opening. So a chain of such steps leads from any possible winner to every other proposal, and
-// any two possible winners are in a circle together.
+// Say that one possible winner can knock out another. The other still wins some agenda, in which it
+// displaced a survivor, which had displaced an earlier one, and so on back to whichever knocked out
+// the first. So that chain closes a circle. Only votes that some permitted agenda holds are used,
+// since a required order can keep two proposals from ever meeting.
 import ./contest {
   Contest, all_lists, are_the_winners, can_knock_out, can_win, is_one_way, is_won_by, max_proposals,
-  permitted_lists_each_once, survivor_of,
+  permitted_lists_each_once, survivor_of, Relation, no_pairs, are_the_knockouts, ends_in_knockout,
+  is_permitted, is_in_order, may_follow, permits_an_agenda, winner_stays,
 }
+import ./counting
 
-part proofs/circles
+part proofs/circles, proofs/winners
 
 pub type Kind =
   | decisive  // Each proposal displaces the next.
   | standoff  // Two proposals, neither of which displaces the other.
   | mixed     // Some steps are decisive, and some are standoffs.
 
-// Each proposal holds against the next, and the last against the first.
+// Each proposal can knock out the next, and the last can knock out the first.
 pub data Circle { kind: Kind, proposals: List<Int> }
 
-// What each proposal of a chain does to the next.
-type Step = displacing | holding
-
-fn is_step(contest: Contest, step: Step, first: Int, second: Int) -> Bool {
-  match step {
-    :displacing => contest.displaces[first][second]
-    :holding => not contest.displaces[second][first]
+// The knockouts in which the victor displaces the loser, and also any in which `held_off` loses.
+fn steps_among(contest: Contest, knockouts: Relation, held_off: Int?) -> Relation {
+  claim never panics
+  claim every victor in 0..contest.size {
+    every loser in 0..contest.size {
+      result[victor][loser]
+        == (knockouts[victor][loser] and (contest.displaces[victor][loser] or held_off == loser))
+    }
   }
+
+  var steps = no_pairs
+  for victor in 0..contest.size {
+    for loser in 0..contest.size {
+      steps[victor][loser] =
+        knockouts[victor][loser] and (contest.displaces[victor][loser] or held_off == loser)
+    }
+  }
+
+  steps
 }
 
-spec fn is_chain(contest: Contest, step: Step, chain: [Int], start: Int, goal: Int) -> Bool {
+spec fn is_chain(contest: Contest, steps: Relation, chain: [Int], start: Int, goal: Int) -> Bool {
   chain.size > 0
     and chain[0] == start
     and chain[chain.size - 1] == goal
     and (every proposal in chain { contest.has(proposal) })
-    and every at in 1..chain.size { is_step(contest, step, chain[at - 1], chain[at]) }
+    and every at in 1..chain.size { steps[chain[at - 1]][chain[at]] }
 }
 
 // A breadth-first search. It's written out because graph's `shortest_path` has no claims.
-fn shortest_chain(contest: Contest, step: Step, start: Int, goal: Int) -> List<Int>? {
+fn shortest_chain(contest: Contest, steps: Relation, start: Int, goal: Int) -> List<Int>? {
   proved require contest.has(start)
   claim never panics
   claim terminates
   claim if result is some(chain) {
-    is_chain(contest, step, chain, start, goal) and chain.all_distinct(proposal => proposal)
+    is_chain(contest, steps, chain, start, goal) and chain.all_distinct(proposal => proposal)
   } else {
-    every chain: [Int] { not is_chain(contest, step, chain, start, goal) }
+    every chain: [Int] { not is_chain(contest, steps, chain, start, goal) }
   }
 
   var reached: List<Int> = [start], chains: List<List<Int>> = [[start]], done = 0
   while done < reached.size {
     invariant 0 <= done <= reached.size and not reached[..done].has(goal)
-    invariant are_chains_to(contest, step, chains, start, reached)
+    invariant are_chains_to(contest, steps, chains, start, reached)
     decreases contest.size - done
 
     // So once all are done, no step leads out of `reached`.
     invariant every at in 0..done {
-      has_steps_from(contest, step, reached, reached[at], contest.size)
+      has_steps_from(contest, steps, reached, reached[at], contest.size)
     }
 
-    proof reached_are_few(contest, step, chains, start, reached)
+    proof reached_are_few(contest, steps, chains, start, reached)
     (last, chain) = (reached[done], chains[done])
     if last == goal { return chain }
     spec earlier = reached
     for next in 0..contest.size {
       invariant earlier.is_prefix_of(reached)
-        and are_chains_to(contest, step, chains, start, reached)
-      invariant has_steps_from(contest, step, reached, last, next)
+        and are_chains_to(contest, steps, chains, start, reached)
+      invariant has_steps_from(contest, steps, reached, last, next)
 
-      if reached.has(next) or not is_step(contest, step, last, next) { continue }
+      if reached.has(next) or not steps[last][next] { continue }
       reached.push(next)
       chains.push(chain + [next])
     }
@@ -107,28 +120,38 @@ pub spec fn is_true_of(contest: Contest, circle: Circle) -> Bool {
   }
 }
 
-// Two possible winners' standoff, or else the shortest circle that has the vote between them, and a
-// decisive one if there is any.
-fn circle_through(contest: Contest, one: Int, other: Int) -> Circle {
-  proved require is_one_way(contest), can_win(contest, one), can_win(contest, other), one != other
+// The circle in which one possible winner knocks out another. It's their standoff if that can go
+// either way. Otherwise it's the shortest, and a decisive one if there is any.
+fn circle_through(contest: Contest, knockouts: Relation, victor: Int, loser: Int) -> Circle {
+  proved require is_one_way(contest), are_the_knockouts(contest, knockouts)
+  proved require contest.has(victor), can_win(contest, loser), knockouts[victor][loser]
   claim never panics
   claim terminates
-  claim is_true_of(contest, result) and result.proposals.has(one) and result.proposals.has(other)
+  claim is_true_of(contest, result) and result.proposals.has(victor) and result.proposals.has(loser)
 
-  if not contest.displaces[one][other] and not contest.displaces[other][one] {
-    return Circle { kind: :standoff, proposals: [one, other] }
+  proof victors_hold(contest)
+  if knockouts[loser][victor] {
+    return Circle { kind: :standoff, proposals: [loser, victor] }
   }
 
-  // One of them displaces the other, and a chain back from the loser closes the circle.
-  (victor, loser) = if contest.displaces[one][other] { (one, other) } else { (other, one) }
-  if shortest_chain(contest, :displacing, loser, victor) is some(chain) {
+  displacing = steps_among(contest, knockouts, none)
+  if displacing[victor][loser]
+      and shortest_chain(contest, displacing, loser, victor) is some(chain) {
     return Circle { kind: :decisive, proposals: chain }
   }
 
-  proof winner_has_a_chain(contest, loser, victor)
-  chain = shortest_chain(contest, :holding, loser, victor)
+  steps = steps_among(contest, knockouts, victor)
+  proof winner_has_a_chain(contest, steps, loser, victor)
+  chain = shortest_chain(contest, steps, loser, victor)
     else panic("a possible winner has a chain to every other proposal")
-  Circle { kind: :mixed, proposals: chain }
+  prove not (displacing[victor][loser] and is_chain(contest, displacing, chain, loser, victor))
+  prove chain.size > 2 and contest.displaces[chain[0]][chain[1]]
+  prove every at in 1..chain.size - 1 { displacing[chain[at - 1]][chain[at]] }
+  prove not contest.displaces[victor][loser] or not contest.displaces[chain[chain.size - 2]][victor]
+  circle = Circle { kind: :mixed, proposals: chain }
+  prove circle.after(circle.proposals.size - 2) == victor
+    and circle.after(circle.proposals.size - 1) == loser
+  circle
 }
 
 // Whether one circle is at least as plain as another: decisive ones first, and then shorter ones.
@@ -147,20 +170,45 @@ pub spec fn is_shown(circles: [Circle], proposal: Int) -> Bool {
   any circle in circles { circle.proposals.has(proposal) }
 }
 
-// A circle for each two possible winners.
+// A circle for each two possible winners that can meet.
 fn candidates_for(contest: Contest, winners: [Int]) -> List<Circle> {
   proved require is_one_way(contest), are_the_winners(contest, winners)
+  proved require permits_an_agenda(contest.size, contest.precedes)
   claim never panics
   claim terminates
   claim every circle in result { is_true_of(contest, circle) }
-  claim every at in 1..winners.size { are_joined(result, winners[0], winners[at]) }
+  claim every one in winners {
+    every other in winners {
+      if can_meet(contest, one, other) { are_joined(result, one, other) }
+    }
+  }
 
+  knockouts = counting.possible_knockouts(contest)
+  proof victors_hold(contest)
   var candidates = List<Circle>()
   for at, other in winners {
-    for before, one in winners[..at] {
-      invariant if before > 0 { are_joined(candidates, winners[0], other) }
+    invariant every later in 0..at {
+      every earlier in 0..later {
+        if can_meet(contest, winners[earlier], winners[later]) {
+          are_joined(candidates, winners[earlier], winners[later])
+        }
+      }
+    }
 
-      candidates.push(circle_through(contest, one, other))
+    for before, one in winners[..at] {
+      invariant every later in 0..at + 1 {
+        every earlier in 0..if later < at { later } else { before } {
+          if can_meet(contest, winners[earlier], winners[later]) {
+            are_joined(candidates, winners[earlier], winners[later])
+          }
+        }
+      }
+
+      if knockouts[other][one] {
+        candidates.push(circle_through(contest, knockouts, other, one))
+      } else if knockouts[one][other] {
+        candidates.push(circle_through(contest, knockouts, one, other))
+      }
     }
   }
 
@@ -197,6 +245,7 @@ fn link(edit groups: Groups, proposals: [Int]) -> Bool {
 // circles, so this takes the plainest first, and leaves out any that links nothing new.
 pub fn linking(contest: Contest, winners: [Int]) -> List<Circle> {
   proved require is_one_way(contest), are_the_winners(contest, winners)
+  proved require permits_an_agenda(contest.size, contest.precedes)
   claim never panics
   claim terminates
   claim every circle in result { is_true_of(contest, circle) }
@@ -220,9 +269,9 @@ pub fn linking(contest: Contest, winners: [Int]) -> List<Circle> {
       if is_linked(groups, proposal) { is_shown(circles, proposal) }
     }
 
-    invariant every other in 1..winners.size {
-      if are_joined(candidates[..at], winners[0], winners[other]) {
-        is_shown(circles, winners[0]) and is_shown(circles, winners[other])
+    invariant every one in winners {
+      every other in winners {
+        if one != other and are_joined(candidates[..at], one, other) { is_shown(circles, one) }
       }
     }
 
@@ -231,15 +280,28 @@ pub fn linking(contest: Contest, winners: [Int]) -> List<Circle> {
     if is_new { circles.push(circle) }
 
     // Two winners on a circle that's left out were linked already, so they're shown already.
-    prove every other in 1..winners.size {
-      if not is_new and circle.proposals.has(winners[0]) and circle.proposals.has(winners[other]) {
-        is_linked(groups, winners[0]) and is_linked(groups, winners[other])
+    prove every one in winners {
+      every other in winners {
+        if not is_new
+            and one != other
+            and circle.proposals.has(one)
+            and circle.proposals.has(other) {
+          is_linked(groups, one)
+        }
       }
     }
   }
 
-  prove every other in 1..winners.size {
-    is_shown(circles, winners[0]) and is_shown(circles, winners[other])
+  prove every winner in winners {
+    if winners.size > 1 { is_shown(circles, winner) }
+  } by {
+    if winners.size > 1 {
+      winner_meets_another(
+        contest,
+        winner,
+        if winner == winners[0] { winners[1] } else { winners[0] },
+      )
+    }
   }
 
   circles

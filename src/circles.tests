@@ -95,30 +95,25 @@ test "the circles are true, and link all the possible winners" (size: FewProposa
 }
 
 // The fewest steps from `start` to each proposal, or the number of proposals if there's no way.
-fn distances(contest: Contest, step: Step, start: Int) -> List<Int> {
-  var steps = List.filled(contest.size, Int(contest.size))
-  steps[start] = 0
+fn distances(contest: Contest, steps: Relation, start: Int) -> List<Int> {
+  var fewest = List.filled(contest.size, Int(contest.size))
+  fewest[start] = 0
   for _ in 0..contest.size {
     for a in 0..contest.size {
       for b in 0..contest.size {
-        leads = if step == :displacing {
-          contest.displaces[a][b]
-        } else {
-          not contest.displaces[b][a]
-        }
-
-        if leads { steps[b] = min(steps[b], steps[a] + 1) }
+        if steps[a][b] { fewest[b] = min(fewest[b], fewest[a] + 1) }
       }
     }
   }
 
-  steps
+  fewest
 }
 
-test "a chain is as short as any" (size: ProposalCount, step: Step, seed: u32) {
+test "a chain is as short as any" (size: ProposalCount, seed: u32) {
   contest = random_contest(size, seed)
-  for goal, distance in distances(contest, step, 0) {
-    found = shortest_chain(contest, step, 0, goal).map(chain => chain.size - 1)
+  steps = each(contest.displaces, contest.precedes)  // Many steps, or few.
+  for goal, distance in distances(contest, steps, 0) {
+    found = shortest_chain(contest, steps, 0, goal).map(chain => chain.size - 1)
     expect found == if distance < size { distance } else { none }
   }
 }

@@ -3,7 +3,7 @@ import unicode
 import ./circles { Circle }
 import ./contest {
   Contest, all_lists, are_the_winners, can_win, is_one_way, is_won_by, permitted_lists_each_once,
-  survivor_of, is_permitted, winner_stays,
+  survivor_of, is_permitted, winner_stays, permits_an_agenda,
 }
 import ./counting { Outcome }
 import ./meeting { Meeting }
@@ -61,6 +61,7 @@ pub proof fn threat_is_out_first(contest: Contest, agenda: [Int], at: Int, rival
 
 fn why_order_matters(meeting: Meeting, contest: Contest, winners: [Int]) -> Text {
   proved require is_one_way(contest), are_the_winners(contest, winners)
+  proved require permits_an_agenda(contest.size, contest.precedes)
   claim every proposal in 0..contest.size {
     if winners.size > 1 { not displaces_every_rival(contest, proposal) }
   } by {
@@ -119,6 +120,7 @@ fn why_winner_is_certain(meeting: Meeting, contest: Contest, winner: Int) -> Tex
 
 pub fn why(meeting: Meeting, contest: Contest, outcome: Outcome) -> Text {
   proved require is_one_way(contest), are_the_winners(contest, outcome.winners)
+  proved require permits_an_agenda(contest.size, contest.precedes)
 
   if outcome.certain_winner() is some(winner) {
     return why_winner_is_certain(meeting, contest, winner)

@@ -4,7 +4,7 @@ part of circles
 // `chains[at]` leads from `start` to `reached[at]`, and no proposal is reached twice.
 spec fn are_chains_to(
   contest: Contest,
-  step: Step,
+  steps: Relation,
   chains: [List<Int>],
   start: Int,
   reached: [Int],
@@ -13,7 +13,7 @@ spec fn are_chains_to(
     and reached.has(start)
     and reached.all_distinct(proposal => proposal)
     and every at in 0..reached.size {
-      is_chain(contest, step, chains[at], start, reached[at])
+      is_chain(contest, steps, chains[at], start, reached[at])
         and chains[at].size <= at + 1
         and chains[at].all_distinct(proposal => proposal)
         and every proposal in chains[at] { reached.has(proposal) }
@@ -23,24 +23,24 @@ spec fn are_chains_to(
 // Whether `reached` has each proposal below `limit` that's one step on from `first`.
 spec fn has_steps_from(
   contest: Contest,
-  step: Step,
+  steps: Relation,
   reached: [Int],
   first: Int,
   limit: Int,
 ) -> Bool {
   contest.has(first) and limit <= contest.size and every next in 0..limit {
-    if is_step(contest, step, first, next) { reached.has(next) }
+    if steps[first][next] { reached.has(next) }
   }
 }
 
 proof fn reached_are_few(
   contest: Contest,
-  step: Step,
+  steps: Relation,
   chains: [List<Int>],
   start: Int,
   reached: [Int],
 ) {
-  require are_chains_to(contest, step, chains, start, reached)
+  require are_chains_to(contest, steps, chains, start, reached)
   claim reached.size <= contest.size
 
   pigeonhole_in_range(reached, proposal => proposal, 0, contest.size)
@@ -61,34 +61,78 @@ spec fn chain_of_votes(contest: Contest, order: [Int], goal: Int) -> [Int] {
   }
 }
 
-proof fn votes_make_a_chain(contest: Contest, order: [Int], goal: Int) {
-  require is_one_way(contest), order.has(goal), every proposal in order { contest.has(proposal) }
-  claim is_chain(
-    contest,
-    :holding,
-    chain_of_votes(contest, order, goal),
-    survivor_of(contest, order),
-    goal,
-  )
-
-  if order.size > 1 {
-    earlier = order[..order.size - 1]
-    votes_make_a_chain(
-      contest,
-      earlier,
-      if goal == order[order.size - 1] { order[0] } else { goal },
-    )
+// Whether `steps` has each vote that can be held, if its victor displaces or `goal` is its loser.
+spec fn has_steps_toward(contest: Contest, steps: Relation, goal: Int) -> Bool {
+  every victor in 0..contest.size {
+    every loser in 0..contest.size {
+      if can_knock_out(contest, victor, loser)
+          and (contest.displaces[victor][loser] or loser == goal) {
+        steps[victor][loser]
+      }
+    }
   }
 }
 
-proof fn winner_has_a_chain(contest: Contest, winner: Int, goal: Int) {
-  require is_one_way(contest), can_win(contest, winner), contest.has(goal)
-  claim any chain: [Int] { is_chain(contest, :holding, chain, winner, goal) }
+proof fn votes_make_a_chain(
+  contest: Contest,
+  steps: Relation,
+  agenda: [Int],
+  taken: Int,
+  goal: Int,
+) {
+  require has_steps_toward(contest, steps, goal), is_permitted(contest, agenda)
+  require 0 < taken <= agenda.size, agenda[..taken].has(goal)
+  decreases taken
+  claim is_chain(
+    contest,
+    steps,
+    chain_of_votes(contest, agenda[..taken], goal),
+    survivor_of(contest, agenda[..taken]),
+    goal,
+  )
+
+  permitted_lists_each_once(contest, agenda)
+  if taken > 1 {
+    vote_is_held(contest, agenda, taken - 1)
+    if goal != agenda[taken - 1] { votes_make_a_chain(contest, steps, agenda, taken - 1, goal) }
+  }
+}
+
+proof fn winner_has_a_chain(contest: Contest, steps: Relation, winner: Int, goal: Int) {
+  require has_steps_toward(contest, steps, goal), can_win(contest, winner), contest.has(goal)
+  claim any chain: [Int] { is_chain(contest, steps, chain, winner, goal) }
 
   agendas = all_lists(contest.size, contest.size)
   if agendas.first_where(agenda => is_won_by(contest, agenda, winner)) is some(agenda) {
     permitted_lists_each_once(contest, agenda)
-    votes_make_a_chain(contest, agenda, goal)
+    votes_make_a_chain(contest, steps, agenda, agenda.size, goal)
+  }
+}
+
+// Nothing knocks out itself, or a proposal that displaces it.
+proof fn victors_hold(contest: Contest) {
+  require is_one_way(contest)
+  claim every victor in 0..contest.size {
+    every loser in 0..contest.size {
+      if can_knock_out(contest, victor, loser) {
+        victor != loser and not contest.displaces[loser][victor]
+      }
+    }
+  }
+
+  prove every agenda: [Int] {
+    every taken in 2..agenda.size + 1 {
+      every victor in 0..contest.size {
+        every loser in 0..contest.size {
+          if is_permitted(contest, agenda)
+              and ends_in_knockout(contest, agenda[..taken], victor, loser) {
+            victor != loser and not contest.displaces[loser][victor]
+          }
+        }
+      }
+    }
+  } by {
+    if is_permitted(contest, agenda) { vote_is_held(contest, agenda, taken - 1) }
   }
 }
 

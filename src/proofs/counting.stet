@@ -240,7 +240,7 @@ proof fn term_is_within_sum(limit: Int, at: Int, f: fn(Int) -> Int) {
   claim f(at) <= range_list(0, limit).sum(f)
 }
 
-proof fn winners_are_counted(contest: Contest) {
+pub proof fn winners_are_counted(contest: Contest) {
   claim every agenda: [Int] {
     if is_permitted(contest, agenda) {
       contest.has(survivor_of(contest, agenda))
