@@ -144,7 +144,8 @@ fn circle_through(contest: Contest, knockouts: Relation, victor: Int, loser: Int
   proof winner_has_a_chain(contest, steps, loser, victor)
   chain = shortest_chain(contest, steps, loser, victor)
     else panic("a possible winner has a chain to every other proposal")
-  prove not (displacing[victor][loser] and is_chain(contest, displacing, chain, loser, victor))
+
+  // Its first step is decisive, and one of the two on either side of `victor` is a standoff.
   prove chain.size > 2 and contest.displaces[chain[0]][chain[1]]
   prove every at in 1..chain.size - 1 { displacing[chain[at - 1]][chain[at]] }
   prove not contest.displaces[victor][loser] or not contest.displaces[chain[chain.size - 2]][victor]
@@ -261,10 +262,6 @@ pub fn linking(contest: Contest, winners: [Int]) -> List<Circle> {
   var groups: Groups = [0; max_proposals], circles = List<Circle>()
   for proposal in 0..max_proposals { groups[proposal] = proposal }
   for at, circle in candidates {
-    invariant every shown in circles {
-      every later in at..candidates.size { is_as_plain(shown, candidates[later]) }
-    }
-
     invariant every proposal in 0..max_proposals {
       if is_linked(groups, proposal) { is_shown(circles, proposal) }
     }

@@ -92,8 +92,6 @@ pub proof fn winner_stays(contest: Contest, order: [Int], taken: Int) {
 
   if taken < order.size {
     earlier = order[..order.size - 1]
-    prove may_follow(contest, earlier, order[order.size - 1])
-    prove earlier[..taken] == order[..taken]
     winner_stays(contest, earlier, taken)
   }
 }

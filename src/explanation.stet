@@ -53,10 +53,7 @@ pub proof fn threat_is_out_first(contest: Contest, agenda: [Int], at: Int, rival
 
   permitted_lists_each_once(contest, agenda)
   winner_stays(contest, agenda, at + 1)
-  if agenda.find(rival) is some(later) and later > at {
-    winner_stays(contest, agenda, later)
-    winner_stays(contest, agenda, later + 1)
-  }
+  if agenda.find(rival) is some(later) and later > at { winner_stays(contest, agenda, later + 1) }
 }
 
 fn why_order_matters(meeting: Meeting, contest: Contest, winners: [Int]) -> Text {

@@ -22,10 +22,6 @@ fn bring_up(
 
   proof taking_clears_one_bit(waiting, challenger)
   for survivor in 0..contest.size {
-    invariant are_all_possible(contest, survivors, knockouts)
-    invariant only_adds(contest, old survivors, old knockouts, survivors, knockouts, waiting)
-    invariant has_votes_of(contest, survivors, knockouts, waiting, challenger, survivor)
-
     if not survivors[waiting][survivor] { continue }
     victor = contest.vote(survivor, challenger)
     loser = if victor == survivor { challenger } else { survivor }
@@ -45,7 +41,6 @@ pub fn possible_knockouts(contest: Contest) -> Relation {
   all = everyone(contest)
   var survivors = List.filled(all + 1, [false; max_proposals]), knockouts = no_pairs
   for first in 0..contest.size {
-    invariant are_all_possible(contest, survivors, knockouts)
     invariant has_openings(contest, survivors, first)
 
     if not is_ready(contest, all, first) { continue }
@@ -55,13 +50,12 @@ pub fn possible_knockouts(contest: Contest) -> Relation {
 
   // Taking a proposal makes a set's number smaller, so a row is complete when its turn comes.
   for waiting in reverse 0..all + 1 {
+    // Nothing is found that can't happen, and nothing is missed in the rows that are done.
     invariant are_all_possible(contest, survivors, knockouts)
     invariant has_openings(contest, survivors, contest.size)
     invariant has_votes_from(contest, survivors, knockouts, waiting)
 
     for challenger in 0..contest.size {
-      invariant are_all_possible(contest, survivors, knockouts)
-      invariant has_openings(contest, survivors, contest.size)
       invariant has_votes_from(contest, survivors, knockouts, waiting + 1)
       invariant every done in 0..challenger {
         has_votes_of(contest, survivors, knockouts, waiting, done, contest.size)

@@ -91,10 +91,8 @@ proof fn votes_make_a_chain(
     goal,
   )
 
-  permitted_lists_each_once(contest, agenda)
-  if taken > 1 {
-    vote_is_held(contest, agenda, taken - 1)
-    if goal != agenda[taken - 1] { votes_make_a_chain(contest, steps, agenda, taken - 1, goal) }
+  if taken > 1 and goal != agenda[taken - 1] {
+    votes_make_a_chain(contest, steps, agenda, taken - 1, goal)
   }
 }
 

@@ -95,14 +95,7 @@ proof fn opening_is_possible(contest: Contest, first: Int) {
   require can_take(contest, everyone(contest), first)
   claim can_survive(contest, without(everyone(contest), first), first)
 
-  everyone_waits_at_first(contest)
   take_next(contest, [], everyone(contest), first)
-  start_survives(contest, [] + [first], without(everyone(contest), first))
-}
-
-proof fn start_survives(contest: Contest, start: [Int], waiting: Waiting) {
-  require start.size > 0, leaves(contest, start, waiting)
-  claim can_survive(contest, waiting, survivor_of(contest, start))
 }
 
 // A start that breaks no rule can go on with whatever is left of any permitted agenda.
@@ -119,9 +112,7 @@ proof fn finished_is_in_order(contest: Contest, start: [Int], known: [Int]) {
 
   if known.last() is some(next) {
     earlier = known[..known.size - 1]
-    one_more_in_order(contest, earlier, next)
     finished_is_in_order(contest, start, earlier)
-    one_more_in_order(contest, finished(start, earlier), next)
   }
 }
 
@@ -134,8 +125,6 @@ proof fn start_is_held(contest: Contest, start: [Int], known: [Int], victor: Int
   finished_is_in_order(contest, start, known)
   pigeonhole_in_range(agenda, proposal => proposal, 0, contest.size)
   pigeonhole(known, proposal => proposal, agenda)
-  prove is_permitted(contest, agenda)
-  prove ends_in_knockout(contest, agenda[..start.size], victor, loser)
 }
 
 spec fn is_vote_possible(contest: Contest, waiting: Waiting, victor: Int, loser: Int) -> Bool {
@@ -166,7 +155,6 @@ proof fn vote_is_possible(contest: Contest, waiting: Waiting, survivor: Int, cha
         and keeps_order(contest.size, contest.precedes, known) {
       permitted_keeps_order(contest, known)
       take_next(contest, start, waiting, challenger)
-      start_survives(contest, start + [challenger], without(waiting, challenger))
       start_is_held(contest, start + [challenger], known, victor, loser)
     }
   }
@@ -197,14 +185,10 @@ proof fn start_is_followed(
   }
 
   (earlier, next) = (start[..start.size - 1], start[start.size - 1])
-  prove earlier + [next] == start
-  one_more_in_order(contest, earlier, next)
   waiting = waiting_after(contest, earlier)
   if earlier.size > 0 {
     start_is_followed(contest, survivors, knockouts, earlier)
     prove has_votes_of(contest, survivors, knockouts, waiting, next, contest.size)
-  } else {
-    everyone_waits_at_first(contest)
   }
 
   take_next(contest, earlier, waiting, next)

@@ -34,12 +34,6 @@ proof fn vote_is_held(contest: Contest, agenda: [Int], at: Int) {
     survivor_of(contest, agenda[..at + 1]) == survivor
       and can_knock_out(contest, survivor, agenda[at])
   }
-
-  permitted_lists_each_once(contest, agenda)
-  survivor_came_up(contest, agenda[..at])
-  prove agenda[..at + 1][..at] == agenda[..at]
-  prove ends_in_knockout(contest, agenda[..at + 1], agenda[at], survivor)
-    or ends_in_knockout(contest, agenda[..at + 1], survivor, agenda[at])
 }
 
 proof fn winner_meets_later(contest: Contest, agenda: [Int], at: Int, later: Int) {
@@ -48,8 +42,6 @@ proof fn winner_meets_later(contest: Contest, agenda: [Int], at: Int, later: Int
   claim can_knock_out(contest, agenda[at], agenda[later])
 
   winner_stays(contest, agenda, later)
-  winner_stays(contest, agenda, later + 1)
-  vote_is_held(contest, agenda, later)
 }
 
 // Whether the two differ just in that the proposal at `at` and the one before it change places.
@@ -67,12 +59,6 @@ proof fn swap_is_permitted(contest: Contest, agenda: [Int], swapped: [Int], at: 
   require is_permitted(contest, agenda), are_swapped(agenda, swapped, at)
   require may_follow(contest, agenda[..at - 1], agenda[at])
   claim is_permitted(contest, swapped)
-
-  prove every other in 0..agenda.size { may_follow(contest, swapped[..other], swapped[other]) } by {
-    prove may_follow(contest, agenda[..other], agenda[other])
-    prove may_follow(contest, agenda[..at - 1], agenda[at - 1])
-    cases other < at - 1
-  }
 }
 
 proof fn swapped_winners_meet(contest: Contest, agenda: [Int], swapped: [Int], at: Int) {
@@ -92,12 +78,7 @@ proof fn swapped_winners_meet(contest: Contest, agenda: [Int], swapped: [Int], a
       // If `other` is out before `one` comes up, then `one` displaces the same survivor either way.
       prove swapped[..at - 1] == agenda[..at - 1]
       winner_stays(contest, agenda, at + 1)
-      vote_is_held(contest, agenda, at)
       vote_is_held(contest, swapped, at)
-      if at > 1 {
-        vote_is_held(contest, agenda, at - 1)
-        vote_is_held(contest, swapped, at - 1)
-      }
     } else {
       winner_meets_later(
         contest,
@@ -129,22 +110,16 @@ proof fn winner_changes_on_the_way(
   claim meets_a_winner(contest, survivor_of(contest, agenda))
 
   permitted_lists_each_once(contest, agenda)
-  permitted_lists_each_once(contest, target)
   if at > agreed {
     swapped = agenda[..at - 1] + [agenda[at], agenda[at - 1]] + agenda[at + 1..]
-    prove may_follow(contest, target[..agreed], target[agreed])
     swap_is_permitted(contest, agenda, swapped, at)
     if survivor_of(contest, swapped) == survivor_of(contest, agenda) {
       winner_changes_on_the_way(contest, swapped, target, agreed, at - 1)
     } else {
       swapped_winners_meet(contest, agenda, swapped, at)
       counting.winners_are_counted(contest)
-      prove can_win(contest, survivor_of(contest, swapped))
     }
   } else {
-    prove agenda[..agreed + 1] == target[..agreed + 1]
-    prove agreed + 1 < agenda.size
-    prove contest.has(target[agreed + 1])
     prove agenda.has(target[agreed + 1])
     if agenda.find(target[agreed + 1]) is some(next_at) {
       winner_changes_on_the_way(contest, agenda, target, agreed + 1, next_at)
@@ -160,9 +135,7 @@ proof fn winner_meets_another(contest: Contest, winner: Int, other: Int) {
   if agendas.first_where(agenda => is_won_by(contest, agenda, winner)) is some(won)
       and agendas.first_where(agenda => is_won_by(contest, agenda, other)) is some(lost) {
     permitted_lists_each_once(contest, won)
-    permitted_lists_each_once(contest, lost)
     prove contest.has(lost[0])
-    prove won.has(lost[0])
     if won.find(lost[0]) is some(at) { winner_changes_on_the_way(contest, won, lost, 0, at) }
   }
 }
