@@ -5,9 +5,9 @@
 // the first. So that chain closes a circle. Only votes that some permitted agenda holds are used,
 // since a required order can keep two proposals from ever meeting.
 import ./contest {
-  Contest, all_lists, are_the_winners, can_knock_out, can_win, is_one_way, is_won_by, max_proposals,
-  permitted_lists_each_once, survivor_of, Relation, no_pairs, are_the_knockouts, ends_in_knockout,
-  is_permitted, is_in_order, may_follow, permits_an_agenda, winner_stays,
+  Contest, Relation, all_lists, are_the_knockouts, are_the_winners, can_knock_out, can_win,
+  ends_in_knockout, is_one_way, is_permitted, is_won_by, max_proposals, may_follow, no_pairs,
+  permits_an_agenda, permitted_lists_each_once, survivor_of, winner_stays,
 }
 import ./counting
 

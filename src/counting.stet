@@ -4,9 +4,9 @@
 // proposals are still waiting and which one has survived so far, and there are under half a million
 // such states.
 import ./contest {
-  Contest, agendas_permitted, agendas_won, all_lists, are_the_winners, is_in_order, is_permitted,
-  is_won_by, keeps_order, max_proposals, may_follow, permits_an_agenda, permitted_keeps_order,
-  survivor_of, Relation, no_pairs, are_the_knockouts, can_knock_out, ends_in_knockout,
+  Contest, Relation, agendas_permitted, agendas_won, all_lists, are_the_knockouts, are_the_winners,
+  can_knock_out, ends_in_knockout, is_in_order, is_permitted, is_won_by, keeps_order, max_proposals,
+  may_follow, no_pairs, permits_an_agenda, permitted_keeps_order, survivor_of,
 }
 
 part knockouts, proofs/counting, proofs/knockouts

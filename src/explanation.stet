@@ -2,8 +2,8 @@
 import unicode
 import ./circles { Circle }
 import ./contest {
-  Contest, all_lists, are_the_winners, can_win, is_one_way, is_won_by, permitted_lists_each_once,
-  survivor_of, is_permitted, winner_stays, permits_an_agenda,
+  Contest, all_lists, are_the_winners, can_win, is_one_way, is_permitted, is_won_by,
+  permits_an_agenda, permitted_lists_each_once, survivor_of, winner_stays,
 }
 import ./counting { Outcome }
 import ./meeting { Meeting }

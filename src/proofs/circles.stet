@@ -1,7 +1,7 @@
 // Why the search for a chain misses none, and why a possible winner always has one.
 part of circles
 
-// `chains[at]` leads from `start` to `reached[at]`, and no proposal is reached twice.
+// `chains[at]` leads from `start` to `reached[at]`, and no proposal is in it or is reached twice.
 spec fn are_chains_to(
   contest: Contest,
   steps: Relation,
