@@ -13,6 +13,13 @@
   is the first survivor, which matters when neither has the majority.
 - **What if order matters and there is no circle of preference?** A tie or a large required majority
   can leave two proposals unable to displace each other. That is explained as a standoff.
+- **Should every circle be shown?** Only enough are shown to link the possible winners, since there
+  can be billions. Each step is a vote that some permitted agenda holds, though not always the same
+  agenda. So settling the circles that are shown may bring others to light.
+- **Is `member Ann, Bo: …` one member or two?** One, since a name may be written `Lee, Ann`. Refusing
+  the comma would catch a secretary who meant two.
+- **Is `order: A before B, B` a slip?** It's read as `A before B`. Refusing it would catch a mistyped
+  name, but would also refuse `A before B, B before C`, which is read as a chain.
 
 ## Rules that must always hold
 1. A proposal's count is exactly the number of permitted agendas that it would win.
@@ -36,8 +43,8 @@
 - A percentage is a whole number. Two thirds is written `2/3`.
 - Required orders that contradict each other are refused, so at least one agenda is permitted.
 - `order: A before B, C before D` is refused, since it could be one chain or two rules.
-- A line with a control character other than a tab is refused, even if it's a comment. A line may
-  end in CR LF.
+- A line with a control character other than a tab is refused, even if it's a comment. So is one
+  with a Unicode line separator or a mark that changes the direction of text. A line may end in CR LF.
 - The example is the winner's first agenda in dictionary order, taking proposals as they were listed.
 - Proposals are shown with most wins first, and ties as they were listed.
 - A share is rounded to the nearest tenth of a percent, and a half goes to the even digit.

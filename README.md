@@ -59,9 +59,12 @@ To see one agenda vote by vote:
 
     tmp/main examples/wire-format.txt --replay "JSON, Protobuf, CBOR, XML"
 
+If the first name starts with a dash, join it on, as in `--replay="-O2, -O3"`.
+
 With no file, or `-`, it reads standard input. It exits with 0 whatever the verdict, with 1 for a
 mistake in the file or the replayed agenda, with 2 for a wrong option or a file that can't be read,
-and with 3 if output was lost. Fifteen proposals take a fraction of a second.
+and with 3 if output was lost, or quietly with 141 if that's because a pipe was closed. Fifteen
+proposals take a fraction of a second.
 
 ## The file
 
@@ -101,14 +104,15 @@ before they're put into words. These are only tested:
 
 - **Reading the file and a replay's names,** including that a mistake is refused with its reason, and
   that a correct file is accepted.
-- **Everything that's printed.** The report and the replay are compared with a model that holds every
-  permitted meeting vote by vote. That covers the verdict, the ground rules, the counts, shares and
-  order of the rows, the examples, each sentence of the explanation, and the grid. The model tries
-  any required order for up to six proposals, and for seven to fifteen, orders that leave under
-  2,000 agendas. Every order of up to five proposals is replayed. Fifteen with no required order are
-  tried on rankings whose answer is known by symmetry, in a test and through the built program.
+- **Everything that's printed,** and the code that hands each result on to be printed. The report and
+  the replay are compared with a model that holds every permitted meeting vote by vote. That covers
+  the verdict, the ground rules, the counts, shares and order of the rows, the examples, each step of
+  the explanation, and the grid. The model tries any required order for up to six proposals, and for
+  seven to fifteen, orders that leave under 2,000 agendas. Every order of up to five proposals is
+  replayed. Fifteen with no required order are tried on rankings whose answer is known by symmetry,
+  in a test and through the built program.
 - **Which example and which circles are chosen:** that the example is the first in dictionary order,
-  that each circle takes a shortest way round, and that the circles link all the winners to each
-  other with none that adds nothing.
+  that the search for a way round a circle finds a shortest one, and that the circles link all the
+  winners to each other with none that adds nothing.
 - **That reading, tallying, replaying and printing never crash.** Their arithmetic and indexes are
   checked as the program runs, so a slip there would stop it and not give a wrong number.
