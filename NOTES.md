@@ -1,25 +1,8 @@
 # Notes
 
 ## Open questions about the spec
-- **What is a majority a share of?** The spec doesn't say. It's a share of the votes cast, and a
-  member who ranks two proposals equally abstains between them. The secretary can ask for a share
-  of all members instead.
-- **May a ranking leave proposals out?** It's refused, since an omission could mean "last", "no
-  opinion" or a slip, and each gives different counts.
-- **Is exactly half a majority?** No. A rule that half or fewer could meet is refused, and a tied
-  vote keeps the survivor.
-- **Does "before" mean immediately before?** No, it means anywhere earlier on the agenda.
-- **Are A, B, C and B, A, C two agendas?** Yes. They open with the same pair, but the first proposal
-  is the first survivor, which matters when neither has the majority.
-- **What if order matters and there is no circle of preference?** A tie or a large required majority
-  can leave two proposals unable to displace each other. That is explained as a standoff.
-- **Should every circle be shown?** Only enough are shown to link the possible winners, since there
-  can be billions. Each step is a vote that some permitted agenda holds, though not always the same
-  agenda. So settling the circles that are shown may bring others to light.
-- **Is `member Ann, Bo: …` one member or two?** One, since a name may be written `Lee, Ann`. Refusing
-  the comma would catch a secretary who meant two.
-- **Is `order: A before B, B` a slip?** It's read as `A before B`. Refusing it would catch a mistyped
-  name, but would also refuse `A before B, B before C`, which is read as a chain.
+- **Should a member's name be allowed a semicolon?** It is, since such a file was accepted before.
+  But lists of people are separated by semicolons, so `member Ann; Bo:` reads as two in them.
 
 ## Rules that must always hold
 1. A proposal's count is exactly the number of permitted agendas that it would win.
@@ -29,12 +12,26 @@
 4. The result is called independent of the agenda when one proposal wins under all permitted
    agendas, and only then.
 5. A survivor is displaced when the challenger has the required majority, and only then. It's never
-   displaced by a proposal that no more members prefer.
+   displaced by a proposal that no more of the members present prefer.
 6. When order matters, every possible winner is in a circle or a standoff that is shown, and every
-   step of those is true of the members' rankings, and is a vote that some permitted agenda holds.
+   step of those is true of the rankings of those present, and is a vote that some permitted agenda
+   holds.
 7. A file with a mistake in it is refused with the reason, and is never counted on a guess.
+8. Whoever is absent, the rules above hold, and an absent member's ranking affects no answer. An
+   absent member still counts in "Members:" and in a majority of all members.
+9. Who can win is called the same only when no absences of up to N of those present, leaving at
+   least one, would change it. No entry is missing, and no smaller group brings an entry about.
+10. Every entry is borne out by the report with those people absent too, and its agenda then replays
+    to that winner.
 
 ## Other rules that a user would notice
+- A majority is a share of the votes cast, unless the file says `of all members`.
+- Exactly half is no majority. A rule that half or fewer could meet is refused, and a tied vote keeps
+  the survivor.
+- A ranking that leaves a proposal out is refused.
+- A, B, C and B, A, C are two agendas, since the first proposal is the first survivor.
+- `member Ann, Bo: …` is one member, since a name may be written `Lee, Ann`.
+- `order: A before B, B` is read as `A before B`, and `A before B, B before C` as a chain.
 - Keywords and names match in any case and spacing. The report spells names as `proposals:` does.
 - Characters that aren't drawn, such as a zero-width space, don't tell two names apart, and aren't a
   name by themselves.
@@ -51,6 +48,17 @@
 - A share that would round to none or to all, and isn't, is shown as `<0.1%` or `>99.9%`.
 - Not every circle is shown, only enough to link all the possible winners. Circles whose every step
   is decisive come first, and then shorter ones. A circle may include a proposal that can't win.
+- A circle's votes needn't all be held in the same agenda, and settling the circles that are shown
+  may bring others to light.
+- Two proposals that can't displace each other are explained as a standoff.
 - Two proposals are shown as a standoff by themselves only if either could be the survivor when they
   meet. If the required order lets it go just one way, it's shown as a step of a longer circle.
 - If the result is independent of the agenda only because of the required order, the report says so.
+- `--absent` takes a name, or `line:8` in any case and spacing. The member on a `1 member:` line has
+  no name, so is given by line too. A named member can't be given by line.
+- `--absent` refuses an unknown member, a member given twice, a line with no shared ranking, more
+  absent than share a ranking, and an absence that leaves nobody. The first such WHO is quoted.
+- People are listed in the file's order and spelling, with semicolons between them.
+- An entry of `--absences` lists the fewest further people who bring it about. Among groups of that
+  size, it's the one whose line numbers, in ascending order, come first in dictionary order.
+- "The same with up to N absent" gives the N that was asked for, even if fewer could stay away.
