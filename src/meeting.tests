@@ -3,7 +3,7 @@ import ./samples { circle_of_three }
 fn ballot(members: Members, places: [Int]) -> Ballot {
   var all_places = [0; max_proposals]
   for proposal, place in places { all_places[proposal] = place }
-  Ballot { members, places: all_places }
+  Ballot { line: 1, name: none, members, places: all_places }
 }
 
 fn meeting_of(ballots: [Ballot]) -> Meeting {
@@ -19,4 +19,11 @@ test "members vote as they ranked, and abstain on a tie" {
 test "three rotated rankings make a circle" {
   meeting = meeting_of([ballot(1, [0, 1, 2]), ballot(1, [2, 0, 1]), ballot(1, [1, 2, 0])])
   expect meeting.contest() == circle_of_three([])
+}
+
+test "an absent member casts no vote, and is still a member" {
+  var meeting = meeting_of([ballot(2, [0, 1, 2]), ballot(1, [1, 0, 2])])
+  meeting.mark_absent(0)
+  expect meeting.tally(0, 1) == Tally { in_favor: 1, against: 1, members: 3 }
+  expect meeting.members() == 3 and meeting.present() == 2
 }

@@ -33,10 +33,10 @@ fn Draft.known_proposals(self) -> read Proposals {
   @proposals else fail Problem.proposals_not_first
 }
 
-fn Draft.add_ballot(edit self, members: Members, ranking: Str) {
+fn Draft.add_ballot(edit self, line: Int, take name: Text?, members: Members, ranking: Str) {
   places = @known_proposals().read_ranking(ranking)
   @members = @members.checked_add(members) else fail Problem.bad_member_count
-  @ballots.push(Ballot { members, places })
+  @ballots.push(Ballot { line, name, members, places })
 }
 
 // Fails unless some agenda keeps all these orders.
@@ -68,7 +68,7 @@ fn Draft.add_order(edit self, text: Str) {
   @precedes = precedes
 }
 
-fn Draft.add_line(edit self, bytes: [u8]) {
+fn Draft.add_line(edit self, line_number: Int, bytes: [u8]) {
   text = bytes.utf8() else fail Problem.not_utf8
 
   // Comments are checked too, since a stray carriage return in one could hide a line.
@@ -95,12 +95,12 @@ fn Draft.add_line(edit self, bytes: [u8]) {
     ["member", ..] => {
       name = phrases.read_name(unicode.words(label)[1..].join(" "))
       if not @member_keys.add(phrases.key_of(name)) { fail Problem.repeated_member(name) }
-      @add_ballot(1, value)
+      @add_ballot(line_number, name, 1, value)
     }
     [count, "member" | "members"] => {
       members = count.to_int() else fail Problem.bad_member_count
       if members < 1 { fail Problem.bad_member_count }
-      @add_ballot(members, value)
+      @add_ballot(line_number, none, members, value)
     }
     else => fail Problem.unknown_line
   }
@@ -122,7 +122,7 @@ pub fn read(file: [u8]) -> Meeting {
   var draft = Draft {}, line = 0
   for bytes in contents.split('\n') {
     line += 1
-    draft.add_line(bytes) catch problem { fail Mistake { line, problem } }
+    draft.add_line(line, bytes) catch problem { fail Mistake { line, problem } }
   }
 
   draft.finish() catch problem { fail Mistake { line: none, problem } }

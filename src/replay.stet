@@ -21,7 +21,8 @@ fn minutes_of(meeting: Meeting, contest: Contest, agenda: [Int]) -> Text {
 
   names = meeting.proposals
   survivors = contest.replay(agenda)
-  var minutes = "To displace the survivor: {meeting.majority.describe()}\n\n"
+  var minutes = meeting.absent_line()
+  minutes.add("To displace the survivor: {meeting.majority.describe()}\n\n")
   minutes.add("{names[agenda[0]]} opens.\n")
   for at in 1..agenda.size {
     (survivor, challenger) = (survivors[at - 1], agenda[at])

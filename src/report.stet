@@ -17,6 +17,7 @@ fn verdict(meeting: Meeting, outcome: Outcome) -> Text {
 // Repeats what was entered, so that the report can be read without the file.
 fn ground_rules(meeting: Meeting) -> Text {
   var text = "Members: {meeting.members().with_commas()}\n"
+  text.add(meeting.absent_line())
   text.add("To displace the survivor: {meeting.majority.describe()}\n")
   for earlier, name in meeting.proposals {
     later = meeting.numbers().filter(proposal => meeting.precedes[earlier][proposal])
