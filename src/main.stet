@@ -1,9 +1,10 @@
-// agenda [FILE] [--replay AGENDA]
+// agenda [FILE] [--absent WHO]... [--replay AGENDA]
 //
 // Reads a meeting's file, and reports whether the order of voting would settle the outcome.
 import cli
 import io
 import system
+import ./apologies
 import ./meeting_file
 import ./replay
 import ./report
@@ -17,10 +18,13 @@ import ./report
 // A majority may also be a share, as in "2/3" or "more than 60% of all members".
 data Options {
   file: cli.FileOrDash?,
-  replay: Text?,  // show the votes of one agenda instead, such as "B, A, C"
+  absent: List<Text>,  // a member who stays away, by name or as "line:5" for a shared ranking
+  replay: Text?,       // show the votes of one agenda instead, such as "B, A, C"
 }
 
-Options is cli.Cli { file as "FILE", replay as "--replay AGENDA" }
+Options is cli.Cli {
+  file as "FILE", absent as "--absent WHO", replay as "--replay AGENDA"
+}
 
 // The ways that a run can fail. Each one holds the message for the user.
 type Failure = mistake(Text) | read_failed(Text) | write_failed(Text)
@@ -30,9 +34,13 @@ fn run(options: Options) {
     fail Failure.read_failed("{e}")
   }
 
-  meeting = meeting_file.read(input) catch mistake {
+  var meeting = meeting_file.read(input) catch mistake {
     place = if mistake.line is some(line) { "line {line}: " } else { "" }
     fail Failure.mistake("{place}{mistake.problem.message()}")
+  }
+
+  apologies.record(edit meeting, options.absent) catch problem {
+    fail Failure.mistake("--absent: {problem.message()}")
   }
 
   output = if options.replay is some(agenda) {

@@ -82,3 +82,77 @@ test "a reader that goes away ends the tool with 141" with scenarios {
     expect process.wait_for_exit(1m) == 141
   })
 }
+
+test "reports on the votes of those present" with scenarios {
+  with_tool(() => {
+    expect run_command("in --absent line:8 --absent ann --absent line:8") == CommandResult {
+      stdout: """
+        The result is independent of the agenda: Protobuf wins under every permitted agenda.
+
+        Members: 8
+        Absent: Ann; line:8; line:8
+        To displace the survivor: more than 1/2 of the votes cast
+        Required order: JSON before CBOR
+
+        Proposal       Agendas won   Share
+        Protobuf                12  100.0%
+        JSON                     0    0.0%
+        CBOR                     0    0.0%
+        XML                      0    0.0%
+        All permitted           12
+
+        Example agendas
+          Protobuf wins with: JSON, CBOR, Protobuf, XML
+
+        Why the order doesn't matter
+          Protobuf displaces every rival head to head.
+
+        Members who prefer the row to the column (* is enough to displace it)
+                         (1)  (2)  (3)  (4)
+          (1)  JSON       -    4*   1    2
+          (2)  CBOR       1    -    2    1
+          (3)  Protobuf   4*   3*   -    4*
+          (4)  XML        3*   3*   1    -
+
+        """,
+    }
+  })
+}
+
+const amendment = """
+  proposals: Keep, Amend, Drop
+  majority: simple of all members
+  member Ann: Amend > Keep > Drop
+  member Lee, Bo: Amend > Drop > Keep
+  member Cy: Amend > Drop > Keep
+  2 members: Drop > Keep > Amend
+
+  """
+
+test "a replay says who is absent, and they count among all members" with scenarios {
+  with_tool(() => {
+    arguments = "--absent 'Lee, Bo' --absent line:6 --replay 'Keep, Amend, Drop'"
+    expect run_command(arguments, input: amendment) == CommandResult {
+      stdout: """
+        Absent: Lee, Bo; line:6
+        To displace the survivor: more than 1/2 of all members
+
+        Keep opens.
+        Amend fails to displace Keep, 2 to 1.
+        Drop fails to displace Keep, 2 to 1.
+        Keep wins.
+
+        """,
+    }
+  })
+}
+
+test "an absence that can't be exits with 1, and prints no report" with scenarios {
+  with_tool(() => {
+    expect run_command("--absent line:6 --absent line:6 --absent line:6", input: amendment)
+      == CommandResult {
+        exit_code: 1,
+        stderr: "agenda: --absent: 'line:6' is given too often, since that ranking has 2 members\n",
+      }
+  })
+}

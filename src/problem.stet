@@ -23,6 +23,11 @@ pub type Problem =
   | ambiguous_order
   | circular_order(List<Text>)
   | out_of_order(Text, Text)
+  | unknown_member(Text)
+  | no_shared_ranking(Text)
+  | repeated_absence(Text)
+  | too_many_absent(Text, Int)
+  | nobody_left(Text)
 
 pub fn Problem.message(self) -> Text {
   match self {
@@ -48,5 +53,12 @@ pub fn Problem.message(self) -> Text {
     :circular_order(names) => "no agenda can have {names.join(" before ")}"
     :out_of_order(earlier, later) =>
       "this agenda isn't permitted: {earlier} must come before {later}"
+    :unknown_member(who) => "'{who}' isn't one of the members"
+    :no_shared_ranking(who) =>
+      "'{who}' isn't a line with a shared ranking, such as '3 members: A > B'"
+    :repeated_absence(who) => "'{who}' is already absent"
+    :too_many_absent(who, members) =>
+      "'{who}' is given too often, since that ranking has {members.with_noun("member", "members")}"
+    :nobody_left(who) => "'{who}' would leave nobody present"
   }
 }
