@@ -1,6 +1,7 @@
 import ./meeting_file
 import ./model { Faction, Group, Rule, letters, random_group }
 import ./report
+import ./samples { enter }
 
 fn why_for(file: Str) -> Text {
   meeting = meeting_file.read(file)
@@ -223,7 +224,7 @@ fn expect_just_enough_to_link(shown: [PrintedCircle], winners: [Int]) {
 
 // Returns the circles that were shown.
 fn expect_explained(group: Group, winners: [Int]) -> List<PrintedCircle> {
-  printed = report.write(meeting_file.read(group.file()))
+  printed = report.write(enter(group))
   sections = printed.split_text("\n\n")
   paragraphs = sections[4..sections.size - 1]
   if winners is [winner] {
@@ -273,6 +274,10 @@ test "the explanation is true, and covers every winner, at each size up to fifte
   size = each(7..=15)
   rule = each(Rule.simple, :over_sixty)
   _ = expect_true_explanation(random_group(size, rule, u32(size)))
+}
+
+test "the explanation goes by those present" (size: FewProposals, rule: Rule, seed: u32) {
+  _ = expect_true_explanation(random_group(size, rule, seed).with_random_absences(seed))
 }
 
 test "fifteen possible winners are all explained" {

@@ -23,7 +23,7 @@ table carries(rule: Rule, yes: Int, no: Int, members: Int) -> Bool {
 }
 
 // Members who think alike, and their liking for each proposal. Higher is better.
-pub data Faction { members: Int, scores: List<Int> }
+pub data Faction { members: Int, scores: List<Int>, absent: Int = 0 }
 
 pub data Group { size: Int, rule: Rule, factions: List<Faction>, required: List<(Int, Int)> }
 
@@ -97,10 +97,63 @@ pub fn Group.file(self) -> Text {
 
 pub fn Group.members(self) -> Int { @factions.sum(faction => faction.members) }
 
+pub fn Group.present(self) -> Int { @members() - @factions.sum(faction => faction.absent) }
+
+// The same group with one more member of each of these factions away.
+pub fn Group.without(take self, away: [Int]) -> Group {
+  for number in away { @factions[number].absent += 1 }
+  self
+}
+
+// Sends up to three members away, though never the last one.
+pub fn Group.with_random_absences(take self, seed: u32) -> Group {
+  var rng = random.new(~seed)
+  for _ in 0..rng.below(4) {
+    number = rng.below(@factions.size)
+    faction = @factions[number]
+    if faction.absent < faction.members and @present() > 1 { @factions[number].absent += 1 }
+  }
+
+  self
+}
+
+// What a member of this faction is called.
+pub fn Group.who(self, number: Int) -> Text {
+  if @factions[number].members == 1 { "{number}" } else { "line:{3 + @required.size + number}" }
+}
+
+pub fn Group.absentees(self) -> List<Text> {
+  var people = List<Text>()
+  for number, faction in @factions {
+    for _ in 0..faction.absent { people.push(@who(number)) }
+  }
+
+  people
+}
+
+pub fn Group.absent_line(self) -> Text {
+  if @present() == @members() { "" } else { "Absent: {@absentees().join("; ")}\n" }
+}
+
+pub fn Group.ground_rules(self) -> Text {
+  var text = "Members: {@members().with_commas()}\n{@absent_line()}"
+  text.add("To displace the survivor: {@rule.printed}\n")
+  for earlier in @proposals() {
+    later = @proposals().filter(proposal => @required.has((earlier, proposal)))
+    if later.size > 0 {
+      text.add("Required order: {letters[earlier]} before {names(later)}\n")
+    }
+  }
+
+  text
+}
+
 pub fn Group.preferring(self, better: Int, worse: Int) -> Int {
   var members = 0
   for faction in @factions {
-    if faction.scores[better] > faction.scores[worse] { members += faction.members }
+    if faction.scores[better] > faction.scores[worse] {
+      members += faction.members - faction.absent
+    }
   }
 
   members

@@ -1,10 +1,11 @@
 // Replays every order of a group's proposals, and checks the minutes against the model.
 import ./meeting_file
 import ./model { Group, Rule, letters, names, random_group }
-import ./samples { all_orders }
+import ./samples { all_orders, enter }
 
 fn expected_minutes(group: Group, agenda: [Int]) -> Text {
-  var minutes = "To displace the survivor: {group.rule.printed}\n\n{letters[agenda[0]]} opens.\n"
+  var minutes = group.absent_line()
+  minutes.add("To displace the survivor: {group.rule.printed}\n\n{letters[agenda[0]]} opens.\n")
   for at in 1..agenda.size {
     (survivor, challenger) = (group.winner(agenda[..at]), agenda[at])
     (yes, no) = (group.preferring(challenger, survivor), group.preferring(survivor, challenger))
@@ -38,6 +39,14 @@ test "permitted agendas are replayed, and no others" (size: FewProposals, rule: 
     } else {
       expect_refused(group, entered, agenda)
     }
+  }
+}
+
+test "a replay goes by those present" (size: FewProposals, rule: Rule, seed: u32) {
+  group = random_group(size, rule, seed).with_random_absences(seed)
+  entered = enter(group)
+  for agenda in group.agendas() {
+    expect write(entered, names(agenda)) == expected_minutes(group, agenda)
   }
 }
 

@@ -1,7 +1,7 @@
 // Checks each section of the printed report against the model.
-import ./meeting_file
-import ./model { Group, Rule, letters, names, random_group }
+import ./model { Faction, Group, Rule, letters, names, random_group }
 import ./replay
+import ./samples { enter }
 
 fn expected_verdict(winners: [Int]) -> Text {
   if winners is [winner] {
@@ -10,21 +10,6 @@ fn expected_verdict(winners: [Int]) -> Text {
   }
 
   "The agenda decides: {winners.size} proposals can win, depending on the order."
-}
-
-fn expected_ground_rules(group: Group) -> List<Text> {
-  var lines: List<Text> = [
-    "Members: {group.members().with_commas()}",
-    "To displace the survivor: {group.rule.printed}",
-  ]
-  for earlier in group.proposals() {
-    later = group.proposals().filter(proposal => group.required.has((earlier, proposal)))
-    if later.size > 0 {
-      lines.push("Required order: {letters[earlier]} before {names(later)}")
-    }
-  }
-
-  lines
 }
 
 fn expected_share(part: Int, whole: Int) -> Text {
@@ -84,11 +69,11 @@ fn expect_same_as_model(group: Group) {
   won = group.agendas_by_winner()
   wins = won.map(agendas => agendas.size)
   winners = group.proposals().filter(proposal => wins[proposal] > 0)
-  entered = meeting_file.read(group.file())
+  entered = enter(group)
   report = write(entered)
   sections = report.split_text("\n\n")
   expect sections[0] == expected_verdict(winners)
-  expect sections[1] == expected_ground_rules(group).join("\n")
+  expect "{sections[1]}\n" == group.ground_rules()
   expect unpadded(sections[2]) == expected_counts(wins)
   expect unpadded(sections[sections.size - 1]) == expected_grid(group)
 
@@ -111,4 +96,16 @@ test "the report agrees with holding every meeting" (size: FewProposals, rule: R
 test "the report agrees with holding every meeting, at each size up to fifteen" {
   size = each(7..=15)
   expect_same_as_model(random_group(size, Rule.all[size % Rule.all.size], u32(size)))
+}
+
+test "the report goes by those present" (size: FewProposals, rule: Rule, seed: u32) {
+  expect_same_as_model(random_group(size, rule, seed).with_random_absences(seed))
+}
+
+test "an absent member's ranking affects nothing" (size: FewProposals, rule: Rule, seed: u32) {
+  var group = random_group(size, rule, seed)
+  group.factions.push(Faction { members: 2, scores: group.proposals(), absent: 2 })
+  before = write(enter(group))
+  group.factions[group.factions.size - 1].scores.reverse()
+  expect write(enter(group)) == before
 }

@@ -1,5 +1,9 @@
-// Contests for the tests of several modules.
+// Contests and meetings for the tests of several modules.
+import ./apologies
 import ./contest { Contest, ProposalCount, Relation, no_pairs }
+import ./meeting { Meeting }
+import ./meeting_file
+import ./model { Group }
 
 fn relation_of(pairs: [(Int, Int)]) -> Relation {
   var relation = no_pairs
@@ -31,4 +35,11 @@ pub fn all_orders(size: Int) -> List<List<Int>> {
   }
 
   orders
+}
+
+// Enters one of the model's groups as a secretary would, with the apologies out of order.
+pub fn enter(group: Group) -> Meeting {
+  var meeting = meeting_file.read(group.file())
+  apologies.record(edit meeting, group.absentees().reversed())
+  meeting
 }
