@@ -28,6 +28,7 @@ fn expect_same_as_model(contest: Contest) {
   agendas = permitted_by_model(contest)
   outcome = count(contest)
   expect outcome.agendas == agendas.size
+  expect possible_winners(contest) == outcome.winners
   for goal in 0..contest.size {
     won = agendas.filter(agenda => winner_by_model(contest, agenda) == goal)
     expect outcome.wins[goal] == won.size
@@ -85,6 +86,7 @@ test "a proposal that wins two agendas in a trillion still gets its example" {
   contest = contest_of(15, displaces, [])
   outcome = count(contest)
   expect outcome.certain_winner() is none
+  expect possible_winners(contest) == outcome.winners
   expect outcome.wins[14] == 2  // The opening pair can be taken either way round.
   for goal, example in outcome.examples {
     agenda = example else panic("every proposal can win")
@@ -100,4 +102,14 @@ test "the possible knockouts are those of holding every meeting" (
   group = random_group(size, rule, seed)
   found = possible_knockouts(meeting_file.read(group.file()).contest())
   expect Set.of(pairs_where(size, (victor, loser) => found[victor][loser])) == group.knockouts()
+}
+
+test "the quick search finds the winners that counting does, at each size up to fifteen" {
+  size = each(7..=15)
+  var rng = random.new(u32(size))
+
+  // Mostly the lower number is the stronger, so that some proposals can't win.
+  displaces = pairs_where(size, (a, b) => (a < b) != (rng.below(8) == 0))
+  contest = contest_of(size, displaces, pairs_where(size, (a, b) => a > b and rng.below(20) == 0))
+  expect possible_winners(contest) == count(contest).winners
 }
