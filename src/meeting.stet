@@ -18,6 +18,8 @@ pub data Ballot {
 
 pub fn Ballot.present(self) -> Members { @members - @absent }
 
+pub fn Ballot.prefers(self, better: Int, worse: Int) -> Bool { @places[better] < @places[worse] }
+
 // How one of its members is listed.
 fn Ballot.who(self) -> Text { @name else "line:{@line}" }
 
@@ -82,8 +84,8 @@ pub fn Meeting.tally(self, challenger: Int, survivor: Int) -> Tally {
 
   var in_favor = 0, against = 0
   for ballot in @ballots {
-    if ballot.places[challenger] < ballot.places[survivor] { in_favor += ballot.present() }
-    if ballot.places[survivor] < ballot.places[challenger] { against += ballot.present() }
+    if ballot.prefers(challenger, survivor) { in_favor += ballot.present() }
+    if ballot.prefers(survivor, challenger) { against += ballot.present() }
   }
 
   Tally { in_favor, against, members: @members() }

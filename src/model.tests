@@ -216,3 +216,46 @@ pub fn Group.knockouts(self) -> Set<(Int, Int)> {
 
   knockouts
 }
+
+pub fn Group.winners(self) -> List<Int> {
+  won = @agendas_by_winner()
+  @proposals().filter(proposal => won[proposal].size > 0)
+}
+
+// Every way in which up to `limit` more members could stay away and leave somebody, as the numbers
+// of their factions. The smaller come first, and those of one size are in dictionary order.
+fn Group.ways_to_stay_away(self, limit: Int) -> List<List<Int>> {
+  var all = List<List<Int>>(), latest: List<List<Int>> = [[]]
+  for _ in 0..limit {
+    var larger = List<List<Int>>()
+    for away in latest {
+      for next in (away.last() else 0)..@factions.size {
+        after = @without(away + [next])
+        if after.present() > 0 and after.factions[next].absent <= after.factions[next].members {
+          larger.push(away + [next])
+        }
+      }
+    }
+
+    all.extend(larger)
+    latest = larger
+  }
+
+  all
+}
+
+// For each proposal, the first of those ways that changes whether it can win.
+pub fn Group.smallest_changes(self, limit: Int) -> List<List<Int>?> {
+  now = @winners()
+  var first = List<List<Int>?>.filled(@size, none)
+  for away in @ways_to_stay_away(limit) {
+    then = @without(away).winners()
+    for proposal in 0..@size {
+      if first[proposal] is none and then.has(proposal) != now.has(proposal) {
+        first[proposal] = away
+      }
+    }
+  }
+
+  first
+}
