@@ -127,3 +127,6 @@ pub fn search(meeting: Meeting, limit: Limit) -> Outlook {
   explore(roll, [], edit known, edit outlook)
   outlook
 }
+
+// The fewest people whose absence changes who can win, or none if it stays the same.
+pub fn Outlook.fewest(self) -> Int? { @groups.filter_map(group => group?.size).min() }

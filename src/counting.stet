@@ -185,6 +185,11 @@ fn first_challenger(contest: Contest, ways: [Row], waiting: Waiting, survivor: I
   panic("a way to win goes on with some proposal")
 }
 
+// The example that `count` gives for one proposal, without the work of counting for the others.
+pub fn example_for(contest: Contest, goal: Int) -> List<Int> {
+  find_example(contest, ways_to_win(contest, goal), proof_only(goal))
+}
+
 spec fn is_example(contest: Contest, example: List<Int>?, goal: Int) -> Bool {
   if example is some(agenda) {
     is_won_by(contest, agenda, goal)

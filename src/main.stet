@@ -1,9 +1,11 @@
-// agenda [FILE] [--absent WHO]... [--replay AGENDA]
+// agenda [FILE] [--absent WHO]... [--absences N | --replay AGENDA]
 //
 // Reads a meeting's file, and reports whether the order of voting would settle the outcome.
 import cli
 import io
 import system
+import ./absence_report
+import ./absences { Limit }
 import ./apologies
 import ./meeting_file
 import ./replay
@@ -19,11 +21,12 @@ import ./report
 data Options {
   file: cli.FileOrDash?,
   absent: List<Text>,  // a member who stays away, by name or as "line:5" for a shared ranking
+  absences: Limit?,    // show instead whether 1, 2 or 3 more absences could change who can win
   replay: Text?,       // show the votes of one agenda instead, such as "B, A, C"
-}
+} where absences is none or replay is none, "--absences can't be used with --replay"
 
 Options is cli.Cli {
-  file as "FILE", absent as "--absent WHO", replay as "--replay AGENDA"
+  file as "FILE", absent as "--absent WHO", absences as "--absences N", replay as "--replay AGENDA"
 }
 
 // The ways that a run can fail. Each one holds the message for the user.
@@ -47,6 +50,8 @@ fn run(options: Options) {
     replay.write(meeting, agenda) catch problem {
       fail Failure.mistake("--replay: {problem.message()}")
     }
+  } else if options.absences is some(limit) {
+    absence_report.write(meeting, limit)
   } else {
     report.write(meeting)
   }

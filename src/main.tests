@@ -156,3 +156,114 @@ test "an absence that can't be exits with 1, and prints no report" with scenario
       }
   })
 }
+
+test "says whose absence would change who can win" with scenarios {
+  file = """
+    proposals: Red, Green, Blue, Grey
+    majority: simple
+    member Ann: Green > Red > Blue > Grey
+    member Bo: Red > Blue > Green > Grey
+    3 members: Red > Green > Blue > Grey
+    2 members: Green > Blue > Red > Grey
+
+    """
+
+  with_tool(() => {
+    expect run_command("--absences 2", input: file) == CommandResult {
+      stdout: """
+        Who can win could change with 1 absent.
+
+        Members: 7
+        To displace the survivor: more than 1/2 of the votes cast
+        Can win now: Red
+
+        Red couldn't win without Bo; line:5
+        Green could win without Bo
+          Green wins with: Green, Red, Blue, Grey
+
+        """,
+    }
+  })
+}
+
+test "says when no absences would change who can win" with scenarios {
+  file = """
+    proposals: Old, New
+    majority: 2/3
+    order: Old before New
+    member Ann: Old > New
+    member Bo: Old > New
+    member Cy: Old > New
+    member Di: New > Old
+
+    """
+
+  with_tool(() => {
+    expect run_command("--absences 2", input: file) == CommandResult {
+      stdout: """
+        Who can win is the same with up to 2 absent.
+
+        Members: 4
+        To displace the survivor: at least 2/3 of the votes cast
+        Required order: Old before New
+        Can win now: Old
+
+        """,
+    }
+  })
+}
+
+test "further absences leave out those that are known" with scenarios {
+  with_tool(() => {
+    expect run_command("in --absent Bo --absences 3") == CommandResult {
+      stdout: """
+        Who can win could change with 1 absent.
+
+        Members: 8
+        Absent: Bo
+        To displace the survivor: more than 1/2 of the votes cast
+        Required order: JSON before CBOR
+        Can win now: CBOR, Protobuf
+
+        CBOR couldn't win without Ann
+        Protobuf couldn't win without Ann; line:9
+
+        """,
+    }
+  })
+}
+
+test "one member always remains" with scenarios {
+  file = """
+    proposals: A, B, C
+    majority: simple
+    member Ann: A > B > C
+    member Bo: B > A > C
+
+    """
+
+  with_tool(() => {
+    expect run_command("--absences 3", input: file) == CommandResult {
+      stdout: """
+        Who can win could change with 1 absent.
+
+        Members: 2
+        To displace the survivor: more than 1/2 of the votes cast
+        Can win now: A, B
+
+        A couldn't win without Ann
+        B couldn't win without Bo
+
+        """,
+    }
+  })
+}
+
+test "--absences with another number, or with --replay, is a wrong option" with scenarios {
+  with_tool(() => {
+    for rest in ["0", "4", "-1", "two", "1.5", "", "1 --replay JSON,CBOR,Protobuf,XML"] {
+      ended = run_command("in --absences {rest}")
+      expect ended.exit_code == 2 and ended.stdout == "" and ended.stderr.contains("--absences")
+    }
+  })
+}

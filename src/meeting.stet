@@ -75,6 +75,12 @@ pub fn Meeting.mark_absent(edit self, person: Int) {
   @ballots[person].absent += 1
 }
 
+// The same meeting with these people absent too.
+pub fn Meeting.without(take self, people: [Int]) -> Meeting {
+  for person in people { @mark_absent(person) }
+  self
+}
+
 // The vote on whether `challenger` should displace `survivor`.
 pub fn Meeting.tally(self, challenger: Int, survivor: Int) -> Tally {
   require 0 <= challenger < @proposals.size, 0 <= survivor < @proposals.size

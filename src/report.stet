@@ -15,7 +15,7 @@ fn verdict(meeting: Meeting, outcome: Outcome) -> Text {
 }
 
 // Repeats what was entered, so that the report can be read without the file.
-fn ground_rules(meeting: Meeting) -> Text {
+pub fn ground_rules(meeting: Meeting) -> Text {
   var text = "Members: {meeting.members().with_commas()}\n"
   text.add(meeting.absent_line())
   text.add("To displace the survivor: {meeting.majority.describe()}\n")
@@ -57,11 +57,15 @@ fn counts(meeting: Meeting, outcome: Outcome) -> Text {
   unicode.format_table(rows, [:left, :right, :right])
 }
 
+pub fn example_line(meeting: Meeting, proposal: Int, agenda: [Int]) -> Text {
+  "  {meeting.proposals[proposal]} wins with: {meeting.list_names(agenda)}\n"
+}
+
 fn examples(meeting: Meeting, outcome: Outcome) -> Text {
   var text = "Example agendas\n"
   for proposal in by_wins(meeting, outcome) {
     if outcome.examples[proposal] is some(agenda) {
-      text.add("  {meeting.proposals[proposal]} wins with: {meeting.list_names(agenda)}\n")
+      text.add(example_line(meeting, proposal, agenda))
     }
   }
 

@@ -1,0 +1,72 @@
+// Checks what's printed against the model, and against the report with those people absent.
+import ./apologies
+import ./model { Group, Rule, letters, names, random_group }
+import ./replay
+import ./samples { enter }
+
+fn expected_output(group: Group, limit: Int) -> Text {
+  now = group.winners()
+  var entries = "", fewest = limit
+  for proposal, change in group.smallest_changes(limit) {
+    away = change else continue
+    (name, people) = (letters[proposal], away.map(number => group.who(number)).join("; "))
+    fewest = min(fewest, away.size)
+    if now.has(proposal) {
+      entries.add("{name} couldn't win without {people}\n")
+    } else {
+      example = group.without(away).agendas_by_winner()[proposal][0]
+      entries.add("{name} could win without {people}\n  {name} wins with: {names(example)}\n")
+    }
+  }
+
+  rules = "{group.ground_rules()}Can win now: {names(now)}\n"
+  if entries.is_empty() {
+    return "Who can win is the same with up to {limit} absent.\n\n{rules}"
+  }
+
+  "Who can win could change with {fewest} absent.\n\n{rules}\n{entries}"
+}
+
+// Gives each entry's people as apologies, as a secretary would to check it.
+fn expect_borne_out(meeting: Meeting, output: Str) {
+  lines = output.lines()
+  for at, line in lines {
+    (start, some(people)) = line.cut_text(" win without ") else continue
+    (name, some(verb)) = start.cut(' ') else panic("an entry begins with a proposal")
+    var smaller = copy meeting
+    apologies.record(edit smaller, people.split_text("; ").map(who => "{who}"))
+    example = report.write(smaller).lines().filter(other => other.starts_with("  {name} wins with"))
+    if verb == "couldn't" {
+      expect example.is_empty()
+    } else {
+      expect example == [lines[at + 1]]
+      agenda = lines[at + 1].trim_prefix("  {name} wins with: ")
+      expect replay.write(smaller, agenda).ends_with("\n{name} wins.\n")
+    }
+  }
+}
+
+type FewProposals = Int where 1 <= it <= 4
+
+test "agrees with trying every absence" (size: FewProposals, rule: Rule, limit: Limit, seed: u32) {
+  group = random_group(size, rule, seed).with_random_absences(seed)
+  expect write(enter(group), limit) == expected_output(group, limit)
+}
+
+type SomeProposals = Int where 1 <= it <= 8
+
+test "every entry is borne out" (size: SomeProposals, rule: Rule, limit: Limit, seed: u32) {
+  meeting = enter(random_group(size, rule, seed).with_random_absences(seed))
+  expect_borne_out(meeting, write(meeting, limit))
+}
+
+// Otherwise a change to the model could leave the tests above with nothing hard to check.
+test "the model's groups have each verdict, and both kinds of entry" {
+  var printed = ""
+  for seed in 0..100 {
+    printed.add(write(enter(random_group(4, Rule.all[seed % Rule.all.size], u32(seed))), 3))
+  }
+
+  phrases = ["the same", "with 1", "with 2", "with 3", "could win", "couldn't win", "; line:"]
+  expect phrases.all(phrase => printed.contains(phrase))
+}
