@@ -4,13 +4,12 @@
 // proposals are still waiting and which one has survived so far, and there are under half a million
 // such states.
 import ./contest {
-  Contest, ProposalCount, Relation, agendas_permitted, agendas_won, all_lists, are_the_knockouts,
-  are_the_winners, can_knock_out, ends_in_knockout, is_in_order, is_permitted, is_won_by,
-  keeps_order, max_proposals, may_follow, no_pairs, permits_an_agenda, permitted_keeps_order,
-  survivor_of,
+  Contest, Relation, agendas_permitted, agendas_won, all_lists, are_the_knockouts, are_the_winners,
+  can_knock_out, can_win, ends_in_knockout, is_in_order, is_permitted, is_won_by, keeps_order,
+  max_proposals, may_follow, no_pairs, permits_an_agenda, permitted_keeps_order, survivor_of,
 }
 
-part knockouts, possible_winners, proofs/counting, proofs/knockouts
+part knockouts, possible_winners, proofs/counting, proofs/knockouts, proofs/possible_winners
 
 // A set of proposals, with a bit for each.
 type Waiting = Int where 0 <= it < 1 << max_proposals

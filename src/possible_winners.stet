@@ -7,16 +7,30 @@ part of counting
 // A set of proposals, with a bit for each, as in `Waiting`.
 type Bits = Waiting
 
-fn bits_where(size: ProposalCount, has: fn(Int) -> Bool) -> Bits {
-  var bits: Bits = 0
-  for proposal in 0..size {
-    if has(proposal) { bits = including(bits, proposal) }
-  }
-
-  bits
-}
+// A challenger's part of the contest.
+type Rivals { displaced: Bits, earlier: Bits }
 
 fn including(bits: Bits, proposal: Int) -> Bits { bits | (1 << proposal) }
+
+fn rivals_of(contest: Contest, challenger: Int) -> Rivals {
+  proved require contest.has(challenger)
+  claim are_rivals_of(contest, challenger, result, contest.size)
+
+  var rivals = Rivals { displaced: 0, earlier: 0 }
+  for other in 0..contest.size {
+    invariant are_rivals_of(contest, challenger, rivals, other)
+
+    proof including_sets_one_bit(rivals.displaced, other)
+    proof including_sets_one_bit(rivals.earlier, other)
+    if contest.displaces[challenger][other] {
+      rivals.displaced = including(rivals.displaced, other)
+    }
+
+    if contest.precedes[other][challenger] { rivals.earlier = including(rivals.earlier, other) }
+  }
+
+  rivals
+}
 
 // Those that can be left after a challenger, which displaces `displaced`, meets any of `survivors`.
 fn after_vote(survivors: Bits, challenger: Int, displaced: Bits) -> Bits {
@@ -24,34 +38,62 @@ fn after_vote(survivors: Bits, challenger: Int, displaced: Bits) -> Bits {
   if survivors & displaced == 0 { holding } else { including(holding, challenger) }
 }
 
+// Holds the votes of each challenger that can come up while just these are waiting.
+fn follow(contest: Contest, rivals: [Rivals], waiting: Waiting, edit survivors: [Bits]) {
+  proved require are_all_rivals(contest, rivals), waiting <= everyone(contest)
+  proved require can_all_survive(contest, survivors)
+  claim never panics
+  claim can_all_survive(contest, survivors)
+  claim only_adds_bits(old survivors, survivors, waiting)
+  claim every challenger in 0..contest.size { is_followed(contest, survivors, waiting, challenger) }
+
+  before = survivors[waiting]
+  for challenger, its in rivals {
+    invariant can_all_survive(contest, survivors)
+      and only_adds_bits(old survivors, survivors, waiting)
+    invariant every done in 0..challenger { is_followed(contest, survivors, waiting, done) }
+
+    proof overlap_is_shared(waiting, its.earlier)
+    if not is_waiting(waiting, challenger) or waiting & its.earlier != 0 { continue }
+    rest = without(waiting, challenger)
+    after = after_vote(before, challenger, its.displaced)
+    proof taking_clears_one_bit(waiting, challenger)
+    proof votes_are_held_together(contest, waiting, before, challenger, its)
+    proof union_has_both(survivors[rest], after)
+    survivors[rest] |= after
+  }
+}
+
 // The proposals that win some permitted agenda, in the order that they were listed.
 pub fn possible_winners(contest: Contest) -> List<Int> {
+  claim never panics
+  claim terminates
+  claim every proposal: Int { result.has(proposal) == can_win(contest, proposal) }
+
   all = everyone(contest)
+  rivals = List.filled_by(contest.size, challenger => rivals_of(contest, challenger))
 
   // For each set of waiting proposals, those that can have survived until then.
   var survivors = List<Bits>.filled(all + 1, 0)
-  var displaced: [Bits; max_proposals] = [0; max_proposals]
-  var earlier: [Bits; max_proposals] = [0; max_proposals]
-  for proposal in 0..contest.size {
-    displaced[proposal] = bits_where(contest.size, other => contest.displaces[proposal][other])
-    earlier[proposal] = bits_where(contest.size, other => contest.precedes[other][proposal])
-    if is_ready(contest, all, proposal) {
-      survivors[without(all, proposal)] = including(0, proposal)
-    }
+  for first in 0..contest.size {
+    invariant can_all_survive(contest, survivors) and has_opening_bits(contest, survivors, first)
+
+    if not is_ready(contest, all, first) { continue }
+    rest = without(all, first)
+    proof opening_is_possible(contest, first)
+    proof including_sets_one_bit(survivors[rest], first)
+    survivors[rest] = including(survivors[rest], first)
   }
 
   for waiting in reverse 0..all + 1 {
-    before = survivors[waiting]
-    for challenger in 0..contest.size {
-      if not is_waiting(waiting, challenger) or waiting & earlier[challenger] != 0 { continue }
-      survivors[without(waiting, challenger)] |= after_vote(
-        before,
-        challenger,
-        displaced[challenger],
-      )
-    }
+    invariant can_all_survive(contest, survivors)
+    invariant has_opening_bits(contest, survivors, contest.size)
+    invariant are_followed_from(contest, survivors, waiting)
+
+    follow(contest, rivals, waiting, edit survivors)
   }
 
+  proof last_survivors_are_the_winners(contest, survivors)
   List
     .filled_by(contest.size, proposal => proposal)
     .filter(proposal => is_waiting(survivors[0], proposal))

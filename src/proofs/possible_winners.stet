@@ -1,0 +1,191 @@
+// Why following sets of survivors finds each proposal that can win, and no other.
+part of counting
+
+proof fn including_sets_one_bit(bits: Bits, proposal: Int) {
+  require 0 <= proposal < max_proposals
+  claim every other in 0..max_proposals {
+    is_waiting(including(bits, proposal), other) == (is_waiting(bits, other) or other == proposal)
+  }
+}
+
+proof fn union_has_both(one: Bits, other: Bits) {
+  claim every proposal in 0..max_proposals {
+    is_waiting(one | other, proposal) == (is_waiting(one, proposal) or is_waiting(other, proposal))
+  }
+}
+
+proof fn overlap_is_shared(one: Bits, other: Bits) {
+  claim (one & other != 0) == any proposal in 0..max_proposals {
+    is_waiting(one, proposal) and is_waiting(other, proposal)
+  }
+}
+
+proof fn bits_after_vote(survivors: Bits, challenger: Int, displaced: Bits) {
+  require 0 <= challenger < max_proposals
+  claim every proposal in 0..max_proposals {
+    is_waiting(after_vote(survivors, challenger, displaced), proposal)
+      == (is_waiting(survivors, proposal) and not is_waiting(displaced, proposal)
+        or proposal == challenger and survivors & displaced != 0)
+  }
+}
+
+// Whether these are a challenger's rivals among the proposals below `limit`.
+spec fn are_rivals_of(contest: Contest, challenger: Int, rivals: Rivals, limit: Int) -> Bool {
+  contest.has(challenger) and every other in 0..max_proposals {
+    is_waiting(rivals.displaced, other) == (other < limit and contest.displaces[challenger][other])
+      and is_waiting(rivals.earlier, other)
+        == (other < limit and contest.precedes[other][challenger])
+  }
+}
+
+spec fn are_all_rivals(contest: Contest, rivals: [Rivals]) -> Bool {
+  rivals.size == contest.size and every challenger in 0..contest.size {
+    are_rivals_of(contest, challenger, rivals[challenger], contest.size)
+  }
+}
+
+spec fn can_each_survive(contest: Contest, waiting: Waiting, bits: Bits) -> Bool {
+  every survivor in 0..max_proposals {
+    if is_waiting(bits, survivor) {
+      contest.has(survivor) and can_survive(contest, waiting, survivor)
+    }
+  }
+}
+
+// Whether all that has been found so far can really happen.
+spec fn can_all_survive(contest: Contest, survivors: [Bits]) -> Bool {
+  survivors.size == everyone(contest) + 1 and every waiting in 0..survivors.size {
+    can_each_survive(contest, waiting, survivors[waiting])
+  }
+}
+
+// Whether nothing that was found is lost, and only the sets below `limit` have changed.
+spec fn only_adds_bits(had: [Bits], survivors: [Bits], limit: Int) -> Bool {
+  survivors.size == had.size and every waiting in 0..had.size {
+    (waiting < limit or survivors[waiting] == had[waiting]) and every survivor in 0..max_proposals {
+      if is_waiting(had[waiting], survivor) { is_waiting(survivors[waiting], survivor) }
+    }
+  }
+}
+
+spec fn has_opening_bits(contest: Contest, survivors: [Bits], limit: Int) -> Bool {
+  survivors.size == everyone(contest) + 1 and every first in 0..limit {
+    if can_take(contest, everyone(contest), first) {
+      is_waiting(survivors[without(everyone(contest), first)], first)
+    }
+  }
+}
+
+// Whether `after` has the victor of each vote between a challenger and one of `before`.
+spec fn has_victors(contest: Contest, before: Bits, challenger: Int, after: Bits) -> Bool {
+  contest.has(challenger) and every survivor in 0..contest.size {
+    if is_waiting(before, survivor) { is_waiting(after, contest.vote(survivor, challenger)) }
+  }
+}
+
+spec fn is_followed(
+  contest: Contest,
+  survivors: [Bits],
+  waiting: Waiting,
+  challenger: Int,
+) -> Bool {
+  waiting < survivors.size
+    and if can_take(contest, waiting, challenger) {
+      has_victors(contest, survivors[waiting], challenger, survivors[without(waiting, challenger)])
+    }
+}
+
+spec fn are_followed_from(contest: Contest, survivors: [Bits], lowest: Int) -> Bool {
+  lowest >= 0 and every waiting in lowest..everyone(contest) + 1 {
+    every challenger in 0..contest.size { is_followed(contest, survivors, waiting, challenger) }
+  }
+}
+
+proof fn victor_can_survive(contest: Contest, waiting: Waiting, survivor: Int, challenger: Int) {
+  require contest.has(survivor), can_survive(contest, waiting, survivor)
+  require can_take(contest, waiting, challenger)
+
+  spec victor = contest.vote(survivor, challenger)
+  claim can_survive(contest, without(waiting, challenger), victor)
+
+  prove every start: [Int] {
+    if start.size > 0
+        and leaves(contest, start, waiting)
+        and survivor_of(contest, start) == survivor {
+      can_survive(contest, without(waiting, challenger), victor)
+    }
+  } by {
+    if start.size > 0
+        and leaves(contest, start, waiting)
+        and survivor_of(contest, start) == survivor {
+      take_next(contest, start, waiting, challenger)
+      prove survivor_of(contest, start + [challenger]) == victor
+    }
+  }
+}
+
+proof fn votes_are_held_together(
+  contest: Contest,
+  waiting: Waiting,
+  before: Bits,
+  challenger: Int,
+  rivals: Rivals,
+) {
+  require can_take(contest, waiting, challenger), can_each_survive(contest, waiting, before)
+  require are_rivals_of(contest, challenger, rivals, contest.size)
+
+  spec after = after_vote(before, challenger, rivals.displaced)
+  claim has_victors(contest, before, challenger, after)
+  claim can_each_survive(contest, without(waiting, challenger), after)
+
+  bits_after_vote(before, challenger, rivals.displaced)
+  overlap_is_shared(before, rivals.displaced)
+  prove every survivor in 0..contest.size {
+    if is_waiting(before, survivor) {
+      can_survive(contest, without(waiting, challenger), contest.vote(survivor, challenger))
+    }
+  } by {
+    if is_waiting(before, survivor) { victor_can_survive(contest, waiting, survivor, challenger) }
+  }
+}
+
+proof fn start_has_its_bit(contest: Contest, survivors: [Bits], start: [Int]) {
+  require has_opening_bits(contest, survivors, contest.size)
+  require are_followed_from(contest, survivors, 0)
+  require start.size > 0, is_in_order(contest, start)
+  claim leaves(contest, start, waiting_after(contest, start))
+  claim contest.has(survivor_of(contest, start))
+  claim is_waiting(survivors[waiting_after(contest, start)], survivor_of(contest, start))
+
+  (earlier, next) = (start[..start.size - 1], start[start.size - 1])
+  waiting = waiting_after(contest, earlier)
+  if earlier.size > 0 {
+    start_has_its_bit(contest, survivors, earlier)
+    prove is_followed(contest, survivors, waiting, next)
+  }
+
+  take_next(contest, earlier, waiting, next)
+}
+
+proof fn last_survivors_are_the_winners(contest: Contest, survivors: [Bits]) {
+  require can_all_survive(contest, survivors), has_opening_bits(contest, survivors, contest.size)
+  require are_followed_from(contest, survivors, 0)
+  claim every proposal in 0..contest.size {
+    is_waiting(survivors[0], proposal) == can_win(contest, proposal)
+  } by {
+    winners_are_counted(contest)
+    agendas = all_lists(contest.size, contest.size)
+    if agendas.first_where(agenda => is_won_by(contest, agenda, proposal)) is some(agenda) {
+      start_has_its_bit(contest, survivors, agenda)
+    }
+
+    if is_waiting(survivors[0], proposal) { last_survivor_wins(contest, proposal) }
+  }
+}
+
+proof fn last_survivor_wins(contest: Contest, survivor: Int) {
+  require can_survive(contest, 0, survivor)
+  claim can_win(contest, survivor)
+
+  winners_are_counted(contest)
+}
