@@ -1,13 +1,28 @@
 // Writes whose absence would matter, in place of the report.
-import ./absences { Limit, Outlook }
+import ./absences { Limit, Outlook, can_win_without }
+import ./contest { is_won_by }
 import ./counting
-import ./meeting { Meeting }
+import ./meeting { Meeting, are_present }
 import ./report
 
+// The agenda that the report would give for a proposal, with this group absent too.
+fn example_without(meeting: Meeting, group: [Int], proposal: Int) -> List<Int> {
+  proved require are_present(meeting.ballots, group), can_win_without(meeting, group, proposal)
+  claim is_won_by(meeting.without(group).contest(), result, proposal)
+
+  smaller = meeting.without(group)
+  contest = smaller.contest()
+  proof absences.report_agrees(meeting, group, smaller, contest)
+  counting.example_for(contest, proposal)
+}
+
 fn entry(meeting: Meeting, outlook: Outlook, proposal: Int, group: [Int]) -> Text {
+  proved require are_present(meeting.ballots, group)
+  proved require outlook.winners.has(proposal) != can_win_without(meeting, group, proposal)
+
   (name, people) = (meeting.proposals[proposal], meeting.list_people(group))
   if outlook.winners.has(proposal) { return "{name} couldn't win without {people}\n" }
-  agenda = counting.example_for(meeting.without(group).contest(), proposal)
+  agenda = example_without(meeting, group, proposal)
   "{name} could win without {people}\n{report.example_line(meeting, proposal, agenda)}"
 }
 

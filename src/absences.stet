@@ -3,10 +3,12 @@
 // A group of people is a list of their ballots' numbers. Groups are tried in dictionary order, with
 // two shortcuts: of those who hold one ranking only the first few are tried, and who can win is
 // worked out just once for all the groups that leave every vote with the same result.
-import ./contest { Contest, Relation, max_proposals, no_pairs }
+import ./contest { Contest, Relation, can_win, max_proposals, no_pairs }
 import ./counting
 import ./majority { Tally }
-import ./meeting { Ballot, Meeting, Places }
+import ./meeting { Ballot, Meeting, Places, are_present, lacks_just, preferring, preferring_among }
+
+part proofs/absences
 
 // How many more people might stay away.
 pub type Limit = Int where 1 <= it <= 3, "expected 1, 2 or 3"
@@ -14,6 +16,50 @@ pub type Limit = Int where 1 <= it <= 3, "expected 1, 2 or 3"
 pub data Outlook {
   winners: List<Int>,        // The proposals that can win now.
   groups: List<List<Int>?>,  // For each proposal, a smallest group that changes that, if any does.
+}
+
+// Whether up to `limit` of those present could stay away as this group, and leave somebody.
+pub spec fn could_stay_away(meeting: Meeting, limit: Int, group: [Int]) -> Bool {
+  are_present(meeting.ballots, group)
+    and group.size <= limit
+    and group.size < meeting.ballots.sum(ballot => ballot.members - ballot.absent)
+}
+
+// Whether a proposal would win some permitted agenda with this group absent too.
+pub spec fn can_win_without(meeting: Meeting, group: [Int], proposal: Int) -> Bool {
+  opaque
+
+  any contest: Contest {
+    meeting.has_contest_without(group, contest) and can_win(contest, proposal)
+  }
+}
+
+pub spec fn changes(meeting: Meeting, group: [Int], proposal: Int) -> Bool {
+  can_win_without(meeting, group, proposal) != can_win_without(meeting, [], proposal)
+}
+
+// Whether the winners are right, and each group that's given could stay away and has its effect.
+pub spec fn Outlook.is_true_of(self, meeting: Meeting, limit: Int) -> Bool {
+  @groups.size == meeting.proposals.size
+    and (every proposal: Int {
+      @winners.has(proposal) == can_win_without(meeting, [], proposal)
+    })
+    and every proposal in 0..@groups.size {
+      if @groups[proposal] is some(group) {
+        could_stay_away(meeting, limit, group) and changes(meeting, group, proposal)
+      }
+    }
+}
+
+// Whether each proposal that a group changes has been given a group, and one that's no larger.
+pub spec fn Outlook.covers(self, meeting: Meeting, group: [Int]) -> Bool {
+  opaque
+
+  every proposal in 0..@groups.size {
+    if changes(meeting, group, proposal) {
+      @groups[proposal] is some(found) and found.size <= group.size
+    }
+  }
 }
 
 // votes[a][b]: how many of those present prefer a to b.
@@ -29,6 +75,8 @@ type Roll {
 }
 
 fn votes_of(meeting: Meeting) -> Votes {
+  claim are_votes_of(meeting, result)
+
   var votes: Votes = [[0; max_proposals]; max_proposals]
   for better in 0..meeting.proposals.size {
     for worse in 0..meeting.proposals.size {
@@ -40,8 +88,13 @@ fn votes_of(meeting: Meeting) -> Votes {
 }
 
 fn link_alike(ballots: [Ballot]) -> List<Int?> {
+  claim are_alike(ballots, result)
+
   var alike = List<Int?>(), latest = Map<Places, Int>()
   for person, ballot in ballots {
+    invariant are_alike(ballots[..person], alike)
+    invariant every places, last in latest { 0 <= last < person and ballots[last].places == places }
+
     alike.push(latest.get(ballot.places))
     latest[ballot.places] = person
   }
@@ -50,12 +103,21 @@ fn link_alike(ballots: [Ballot]) -> List<Int?> {
 }
 
 fn Roll.votes_without(self, group: [Int], better: Int, worse: Int) -> Int {
+  proved require @is_right(), are_present(@meeting.ballots, group)
+  proved require 0 <= better < @meeting.proposals.size, 0 <= worse < @meeting.proposals.size
+  claim result
+    == preferring(@meeting.ballots, better, worse)
+      - preferring_among(@meeting.ballots, group, better, worse)
+
   lost = group.count(person => @meeting.ballots[person].prefers(better, worse))
   @votes[better][worse] - lost
 }
 
 // The contest with this group absent too. It takes their votes away, and doesn't count afresh.
 fn Roll.contest_without(self, group: [Int]) -> Contest {
+  proved require @is_right(), are_present(@meeting.ballots, group)
+  claim @meeting.has_contest_without(group, result)
+
   size = @meeting.proposals.size
   var displaces = no_pairs
   for challenger in 0..size {
@@ -78,38 +140,81 @@ fn Roll.has_one_left(self, group: [Int], person: Int) -> Bool {
 
 // Whether this person could join the group, and nobody earlier with the same ranking could instead.
 fn Roll.is_worth_adding(self, group: [Int], person: Int) -> Bool {
+  proved require @is_right(), 0 <= person < @meeting.ballots.size
+  claim result == is_next_to_go(@meeting.ballots, @alike, group, person)
+
   if @alike[person] is some(earlier) and @has_one_left(group, earlier) { return false }
   @has_one_left(group, person)
 }
 
 // Keeps the group for each proposal that it changes, unless an earlier one is as small.
 fn Outlook.note(edit self, group: [Int], winners: [Int]) {
+  claim @winners == old @winners and @groups.size == (old @groups).size
+  claim every proposal in 0..@groups.size { is_noted(old self, self, group, winners, proposal) }
+
   for proposal in 0..@groups.size {
+    invariant @winners == old @winners and @groups.size == (old @groups).size
+    invariant every done in 0..proposal { is_noted(old self, self, group, winners, done) }
+    invariant every later in proposal..@groups.size { @groups[later] == (old @groups)[later] }
+
     if winners.has(proposal) == @winners.has(proposal) { continue }
     if @groups[proposal] is some(kept) and kept.size <= group.size { continue }
     @groups[proposal] = copy group
   }
 }
 
-// Tries this group, and then the larger ones that begin with it. `known` has who can win for each
-// set of results that has been met so far.
-fn explore(roll: Roll, group: [Int], edit known: Map<Relation, List<Int>>, edit outlook: Outlook) {
+// Who can win, for each set of results that has been met so far.
+type Known = Map<Relation, List<Int>>
+
+fn try_group(roll: Roll, group: [Int], edit known: Known, edit outlook: Outlook) {
+  proved require roll.is_right(), could_stay_away(roll.meeting, roll.largest, group)
+  proved require is_known_right(roll.meeting, known), outlook.is_true_of(roll.meeting, roll.largest)
+  claim is_known_right(roll.meeting, known) and outlook.is_true_of(roll.meeting, roll.largest)
+  claim outlook.covers(roll.meeting, group) and loses_nothing(roll.meeting, old outlook, outlook)
+
   contest = roll.contest_without(group)
-  outlook.note(
-    group,
-    known.get_or_insert_by(contest.displaces, () => counting.possible_winners(contest)),
-  )
+  winners = known.get_or_insert_by(contest.displaces, () => counting.possible_winners(contest))
+  proof contest_decides(roll.meeting, group, contest)
+  spec before = outlook
+  outlook.note(group, winners)
+  proof noting_covers(roll.meeting, roll.largest, before, outlook, group, winners)
+}
+
+// Tries this group, and then the larger ones that begin with it.
+fn explore(roll: Roll, group: [Int], edit known: Known, edit outlook: Outlook) {
+  proved require roll.is_right(), could_stay_away(roll.meeting, roll.largest, group)
+  proved require is_known_right(roll.meeting, known), outlook.is_true_of(roll.meeting, roll.largest)
+  claim is_known_right(roll.meeting, known) and outlook.is_true_of(roll.meeting, roll.largest)
+  claim loses_nothing(roll.meeting, old outlook, outlook)
+  claim covers_all_from(roll, outlook, group, roll.meeting.ballots.size)
+
+  try_group(roll, group, edit known, edit outlook)
+  proof nothing_comes_before(roll, outlook, group)
   if group.size >= roll.largest { return }
 
   for person in (group.last() else 0)..roll.meeting.ballots.size {
+    invariant is_known_right(roll.meeting, known) and outlook.is_true_of(roll.meeting, roll.largest)
+    invariant loses_nothing(roll.meeting, old outlook, outlook)
+    invariant covers_all_from(roll, outlook, group, person)
+
+    spec before = outlook
     if roll.is_worth_adding(group, person) {
+      proof one_more_can_go(roll, group, person)
       explore(roll, group + [person], edit known, edit outlook)
     }
+
+    proof one_more_is_covered(roll, before, outlook, group, person)
   }
 }
 
 // Considers every way in which up to `limit` of those present could stay away, if one remains.
 pub fn search(meeting: Meeting, limit: Limit) -> Outlook {
+  require meeting.present() > 0
+  claim result.is_true_of(meeting, limit)
+  claim every group: [Int] {
+    if could_stay_away(meeting, limit, group) { result.covers(meeting, group) }
+  }
+
   roll = Roll {
     meeting,
     members: meeting.members(),
@@ -118,15 +223,33 @@ pub fn search(meeting: Meeting, limit: Limit) -> Outlook {
     largest: min(limit, meeting.present() - 1),
   }
 
-  var known = Map<Relation, List<Int>>()
+  contest = meeting.contest()
+  proof contest_decides(meeting, [], contest)
+  var known: Known = Map()
   var outlook = Outlook {
-    winners: counting.possible_winners(meeting.contest()),
+    winners: counting.possible_winners(contest),
     groups: List.filled(meeting.proposals.size, none),
   }
 
   explore(roll, [], edit known, edit outlook)
+  prove every group: [Int] {
+    if could_stay_away(meeting, limit, group) { outlook.covers(meeting, group) }
+  } by {
+    if could_stay_away(meeting, limit, group) { no_group_is_missed(roll, outlook, group) }
+  }
+
   outlook
 }
 
 // The fewest people whose absence changes who can win, or none if it stays the same.
-pub fn Outlook.fewest(self) -> Int? { @groups.filter_map(group => group?.size).min() }
+pub fn Outlook.fewest(self) -> Int? {
+  claim every found in @groups {
+    if found is some(group) { result is some(fewest) and fewest <= group.size }
+  }
+
+  claim if result is some(fewest) {
+    any found in @groups { found is some(group) and group.size == fewest }
+  }
+
+  @groups.filter_map(group => group?.size).min()
+}

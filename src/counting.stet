@@ -186,6 +186,9 @@ fn first_challenger(contest: Contest, ways: [Row], waiting: Waiting, survivor: I
 
 // The example that `count` gives for one proposal, without the work of counting for the others.
 pub fn example_for(contest: Contest, goal: Int) -> List<Int> {
+  proved require can_win(contest, goal)
+  claim is_won_by(contest, result, goal)
+
   find_example(contest, ways_to_win(contest, goal), proof_only(goal))
 }
 

@@ -34,10 +34,14 @@ pub fn is_majority(bound: Bound, numerator: Int, denominator: Int) -> Bool {
   }
 }
 
+pub spec fn Majority.is_reached(self, in_favor: Int, against: Int, members: Int) -> Bool {
+  counted = if @base == :all_members { members } else { in_favor + against }
+  surplus = in_favor * @denominator - counted * @numerator
+  in_favor > 0 and (surplus > 0 or surplus == 0 and @bound == :at_least)
+}
+
 pub fn Majority.is_met(self, tally: Tally) -> Bool {
-  spec counted = if @base == :all_members { tally.members } else { tally.in_favor + tally.against }
-  spec surplus = tally.in_favor * @denominator - counted * @numerator
-  claim result == (tally.in_favor > 0 and (surplus > 0 or surplus == 0 and @bound == :at_least))
+  claim result == @is_reached(tally.in_favor, tally.against, tally.members)
 
   // Whatever the rule, a tie or a minority never displaces the survivor, and everyone together
   // does.

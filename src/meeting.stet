@@ -26,12 +26,63 @@ fn Ballot.who(self) -> Text { @name else "line:{@line}" }
 pub data Meeting { proposals: Names, majority: Majority, ballots: List<Ballot>, precedes: Relation }
 
 // How many of those present prefer one proposal to another.
-spec fn preferring(ballots: [Ballot], better: Int, worse: Int) -> Int {
+pub spec fn preferring(ballots: [Ballot], better: Int, worse: Int) -> Int {
   ballots.sum(ballot => if ballot.places[better] < ballot.places[worse] {
     ballot.members - ballot.absent
   } else {
     0
   })
+}
+
+// How many of these people prefer one proposal to another.
+pub spec fn preferring_among(ballots: [Ballot], people: [Int], better: Int, worse: Int) -> Int {
+  people.count(
+    person => ballots.get(person) is some(ballot) and ballot.places[better] < ballot.places[worse]
+  )
+}
+
+// Whether these people are all present, with no ballot given more often than it has members there.
+pub spec fn are_present(ballots: [Ballot], people: [Int]) -> Bool {
+  every person in people {
+    0 <= person < ballots.size
+      and people.count(other => other == person) <= ballots[person].members - ballots[person].absent
+  }
+}
+
+// Whether a challenger would have the majority with these people absent too. They cast no vote, and
+// are still members.
+pub spec fn Meeting.displaces_without(self, people: [Int], challenger: Int, survivor: Int) -> Bool {
+  opaque
+
+  0 <= challenger < @proposals.size
+    and 0 <= survivor < @proposals.size
+    and @majority.is_reached(
+      preferring(@ballots, challenger, survivor)
+        - preferring_among(@ballots, people, challenger, survivor),
+      preferring(@ballots, survivor, challenger)
+        - preferring_among(@ballots, people, survivor, challenger),
+      @ballots.sum(ballot => ballot.members),
+    )
+}
+
+pub spec fn Meeting.has_contest_without(self, people: [Int], contest: Contest) -> Bool {
+  contest.size == @proposals.size
+    and contest.precedes == @precedes
+    and every challenger in 0..max_proposals {
+      every survivor in 0..max_proposals {
+        contest.displaces[challenger][survivor] == @displaces_without(people, challenger, survivor)
+      }
+    }
+}
+
+// Whether the votes are filled in as far as this pair, and the rest are blank.
+spec fn Meeting.is_filled_to(self, displaces: Relation, row: Int, column: Int) -> Bool {
+  every challenger in 0..max_proposals {
+    every survivor in 0..max_proposals {
+      is_done = challenger < row or challenger == row and survivor < column
+      displaces[challenger][survivor] == (is_done and @displaces_without([], challenger, survivor))
+    }
+  }
 }
 
 // Whether a survivor is only ever displaced by a proposal that more of those present prefer.
@@ -71,13 +122,41 @@ pub fn Meeting.present(self) -> Int { @ballots.sum(ballot => ballot.present()) }
 
 pub fn Meeting.mark_absent(edit self, person: Int) {
   require 0 <= person < @ballots.size, @ballots[person].present() > 0
+  claim lacks_just(old self, [person], self)
 
   @ballots[person].absent += 1
 }
 
+// Whether `after` has the same members and rules as `before`, and lacks just these people's votes.
+pub spec fn lacks_just(before: Meeting, people: [Int], after: Meeting) -> Bool {
+  after.proposals == before.proposals
+    and after.majority == before.majority
+    and after.precedes == before.precedes
+    and after.ballots.size == before.ballots.size
+    and (every person in 0..after.ballots.size {
+      after.ballots[person].places == before.ballots[person].places
+    })
+    and after.ballots.sum(ballot => ballot.members) == before.ballots.sum(ballot => ballot.members)
+    and every better in 0..max_proposals {
+      every worse in 0..max_proposals {
+        preferring(after.ballots, better, worse)
+          == preferring(before.ballots, better, worse)
+            - preferring_among(before.ballots, people, better, worse)
+      }
+    }
+}
+
 // The same meeting with these people absent too.
 pub fn Meeting.without(take self, people: [Int]) -> Meeting {
-  for person in people { @mark_absent(person) }
+  proved require are_present(@ballots, people)
+  claim lacks_just(old self, people, result)
+
+  for at, person in people {
+    invariant lacks_just(old self, people[..at], self)
+
+    @mark_absent(person)
+  }
+
   self
 }
 
@@ -105,11 +184,16 @@ pub fn Meeting.contest(self) -> Contest {
     }
   }
 
+  claim @has_contest_without([], result)
   claim favors_the_preferred(@ballots, result.displaces) and is_one_way(result)
 
   var displaces = no_pairs
   for challenger in 0..@proposals.size {
+    invariant @is_filled_to(displaces, challenger, 0)
+
     for survivor in 0..@proposals.size {
+      invariant @is_filled_to(displaces, challenger, survivor)
+
       displaces[challenger][survivor] = @majority.is_met(@tally(challenger, survivor))
     }
   }
