@@ -2,6 +2,8 @@
 import ./contest { Contest, Relation, is_one_way, max_proposals, no_pairs }
 import ./majority { Majority, Members, Tally }
 
+part proofs/meeting
+
 pub type Names = List<Text> where 1 <= it.size <= max_proposals
 
 // Each proposal's place in a ranking. Lower is better, and ties are equal.
@@ -73,16 +75,6 @@ pub spec fn Meeting.has_contest_without(self, people: [Int], contest: Contest) -
         contest.displaces[challenger][survivor] == @displaces_without(people, challenger, survivor)
       }
     }
-}
-
-// Whether the votes are filled in as far as this pair, and the rest are blank.
-spec fn Meeting.is_filled_to(self, displaces: Relation, row: Int, column: Int) -> Bool {
-  every challenger in 0..max_proposals {
-    every survivor in 0..max_proposals {
-      is_done = challenger < row or challenger == row and survivor < column
-      displaces[challenger][survivor] == (is_done and @displaces_without([], challenger, survivor))
-    }
-  }
 }
 
 // Whether a survivor is only ever displaced by a proposal that more of those present prefer.
