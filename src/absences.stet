@@ -92,7 +92,6 @@ fn link_alike(ballots: [Ballot]) -> List<Int?> {
 
   var alike = List<Int?>(), latest = Map<Places, Int>()
   for person, ballot in ballots {
-    invariant are_alike(ballots[..person], alike)
     invariant every places, last in latest { 0 <= last < person and ballots[last].places == places }
 
     alike.push(latest.get(ballot.places))
@@ -153,10 +152,6 @@ fn Outlook.note(edit self, group: [Int], winners: [Int]) {
   claim every proposal in 0..@groups.size { is_noted(old self, self, group, winners, proposal) }
 
   for proposal in 0..@groups.size {
-    invariant @winners == old @winners and @groups.size == (old @groups).size
-    invariant every done in 0..proposal { is_noted(old self, self, group, winners, done) }
-    invariant every later in proposal..@groups.size { @groups[later] == (old @groups)[later] }
-
     if winners.has(proposal) == @winners.has(proposal) { continue }
     if @groups[proposal] is some(kept) and kept.size <= group.size { continue }
     @groups[proposal] = copy group
@@ -193,13 +188,11 @@ fn explore(roll: Roll, group: [Int], edit known: Known, edit outlook: Outlook) {
   if group.size >= roll.largest { return }
 
   for person in (group.last() else 0)..roll.meeting.ballots.size {
-    invariant is_known_right(roll.meeting, known) and outlook.is_true_of(roll.meeting, roll.largest)
-    invariant loses_nothing(roll.meeting, old outlook, outlook)
+    // Each group that goes on with someone earlier has been dealt with.
     invariant covers_all_from(roll, outlook, group, person)
 
     spec before = outlook
     if roll.is_worth_adding(group, person) {
-      proof one_more_can_go(roll, group, person)
       explore(roll, group + [person], edit known, edit outlook)
     }
 

@@ -18,10 +18,6 @@ fn rivals_of(contest: Contest, challenger: Int) -> Rivals {
 
   var rivals = Rivals { displaced: 0, earlier: 0 }
   for other in 0..contest.size {
-    invariant are_rivals_of(contest, challenger, rivals, other)
-
-    proof including_sets_one_bit(rivals.displaced, other)
-    proof including_sets_one_bit(rivals.earlier, other)
     if contest.displaces[challenger][other] {
       rivals.displaced = including(rivals.displaced, other)
     }
@@ -59,7 +55,6 @@ fn follow(contest: Contest, rivals: [Rivals], waiting: Waiting, edit survivors: 
     after = after_vote(before, challenger, its.displaced)
     proof taking_clears_one_bit(waiting, challenger)
     proof votes_are_held_together(contest, waiting, before, challenger, its)
-    proof union_has_both(survivors[rest], after)
     survivors[rest] |= after
   }
 }

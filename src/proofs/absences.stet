@@ -44,10 +44,6 @@ proof fn contest_decides(meeting: Meeting, group: [Int], contest: Contest) {
 
   prove every other: Contest {
     if meeting.has_contest_without(group, other) { other == contest }
-  } by {
-    if meeting.has_contest_without(group, other) {
-      prove every row in 0..max_proposals { other.displaces[row] == contest.displaces[row] }
-    }
   }
 }
 
@@ -56,13 +52,6 @@ pub proof fn report_agrees(meeting: Meeting, group: [Int], after: Meeting, conte
   require lacks_just(meeting, group, after), after.has_contest_without([], contest)
   claim every proposal: Int {
     can_win_without(meeting, group, proposal) == can_win(contest, proposal)
-  }
-
-  prove every challenger in 0..max_proposals {
-    every survivor in 0..max_proposals {
-      after.displaces_without([], challenger, survivor)
-        == meeting.displaces_without(group, challenger, survivor)
-    }
   }
 
   contest_decides(meeting, group, contest)
@@ -157,8 +146,6 @@ proof fn next_in_group(roll: Roll, start: [Int], group: [Int]) {
     and (start.last() else 0) <= group[start.size] < roll.meeting.ballots.size
   claim is_next_to_go(roll.meeting.ballots, roll.alike, start, group[start.size])
   claim (start + [group[start.size]]).is_prefix_of(group)
-
-  prove group[..start.size] == start
 }
 
 proof fn nothing_comes_before(roll: Roll, outlook: Outlook, start: [Int]) {
@@ -171,23 +158,6 @@ proof fn nothing_comes_before(roll: Roll, outlook: Outlook, start: [Int]) {
   }
 
   claim covers_all_from(roll, outlook, start, next)
-
-  prove every group: [Int] {
-    if is_tried(roll, group)
-        and start.is_prefix_of(group)
-        and (group.size == start.size or group[start.size] < next) {
-      outlook.covers(roll.meeting, group)
-    }
-  } by {
-    if is_tried(roll, group) and start.is_prefix_of(group) {
-      if start.size < group.size { next_in_group(roll, start, group) } else { prove group == start }
-    }
-  }
-}
-
-proof fn one_more_can_go(roll: Roll, group: [Int], person: Int) {
-  require are_present(roll.meeting.ballots, group), has_more(roll.meeting.ballots, group, person)
-  claim are_present(roll.meeting.ballots, group + [person])
 }
 
 proof fn one_more_is_covered(
@@ -203,23 +173,6 @@ proof fn one_more_is_covered(
   }
 
   claim covers_all_from(roll, after, start, person + 1)
-
-  prove every group: [Int] {
-    if is_tried(roll, group)
-        and start.is_prefix_of(group)
-        and start.size < group.size
-        and group[start.size] == person {
-      after.covers(roll.meeting, group)
-    }
-  } by {
-    if is_tried(roll, group)
-        and start.is_prefix_of(group)
-        and start.size < group.size
-        and group[start.size] == person {
-      next_in_group(roll, start, group)
-      if start.size + 1 < group.size { next_in_group(roll, start + [person], group) }
-    }
-  }
 }
 
 spec fn vote_alike(ballots: [Ballot], one: [Int], other: [Int]) -> Bool {
@@ -258,7 +211,6 @@ proof fn sorted_group_is_tried(roll: Roll, group: [Int]) {
   prove every at in 0..group.size {
     is_next_to_go(roll.meeting.ballots, roll.alike, group[..at], group[at])
   } by {
-    prove group == group[..at] + group[at..]
     prove group[at..].count(other => other == group[at]) > 0
     if roll.alike[group[at]] is some(earlier) {
       prove group[at..].count(other => other == earlier) == 0

@@ -8,12 +8,6 @@ proof fn including_sets_one_bit(bits: Bits, proposal: Int) {
   }
 }
 
-proof fn union_has_both(one: Bits, other: Bits) {
-  claim every proposal in 0..max_proposals {
-    is_waiting(one | other, proposal) == (is_waiting(one, proposal) or is_waiting(other, proposal))
-  }
-}
-
 proof fn overlap_is_shared(one: Bits, other: Bits) {
   claim (one & other != 0) == any proposal in 0..max_proposals {
     is_waiting(one, proposal) and is_waiting(other, proposal)
@@ -159,10 +153,7 @@ proof fn start_has_its_bit(contest: Contest, survivors: [Bits], start: [Int]) {
 
   (earlier, next) = (start[..start.size - 1], start[start.size - 1])
   waiting = waiting_after(contest, earlier)
-  if earlier.size > 0 {
-    start_has_its_bit(contest, survivors, earlier)
-    prove is_followed(contest, survivors, waiting, next)
-  }
+  if earlier.size > 0 { start_has_its_bit(contest, survivors, earlier) }
 
   take_next(contest, earlier, waiting, next)
 }
