@@ -159,13 +159,14 @@ pub fn Meeting.tally(self, challenger: Int, survivor: Int) -> Tally {
   claim result.against == preferring(@ballots, survivor, challenger)
   claim result.members == @ballots.sum(ballot => ballot.members)
 
-  var in_favor = 0, against = 0
+  var in_favor = 0, against = 0, members = 0
   for ballot in @ballots {
+    members += ballot.members
     if ballot.prefers(challenger, survivor) { in_favor += ballot.present() }
     if ballot.prefers(survivor, challenger) { against += ballot.present() }
   }
 
-  Tally { in_favor, against, members: @members() }
+  Tally { in_favor, against, members }
 }
 
 pub fn Meeting.contest(self) -> Contest {
