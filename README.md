@@ -3,7 +3,8 @@
 A working group compares rival proposals two at a time, and each survivor faces the next. Given the
 members' rankings, this command counts the permitted agendas that each of up to fifteen proposals
 would win. It gives an example agenda for every possible winner, and explains the circles of
-preference that make the order matter. It assumes that members vote as they ranked.
+preference that make the order matter. It can also show whose absence would change who can win. It
+assumes that members vote as they ranked.
 
     stet build
     tmp/main examples/wire-format.txt
@@ -62,9 +63,41 @@ To see one agenda vote by vote:
 If the first name starts with a dash, join it on, as in `--replay="-O2, -O3"`.
 
 With no file, or `-`, it reads standard input. It exits with 0 whatever the verdict, with 1 for a
-mistake in the file or the replayed agenda, with 2 for a wrong option or a file that can't be read,
-and with 3 if output was lost, or quietly with 141 if that's because a pipe was closed. Fifteen
-proposals take a fraction of a second.
+mistake in the file, an absence or the replayed agenda, with 2 for a wrong option or a file that
+can't be read, and with 3 if output was lost, or quietly with 141 if that's because a pipe was
+closed. A report on fifteen proposals takes a fraction of a second.
+
+## Members who stay away
+
+Give `--absent WHO` for each apology. WHO is a member's name, or `line:8` for one of those who share
+the ranking on line 8, which you can repeat for more of them. An absent member casts no vote, but
+still counts in "Members:" and in a majority of all members. The report and a replay list who is
+absent.
+
+`--absences N`, where N is 1, 2 or 3, considers every way in which up to N of those present could
+stay away too, so long as one remains. It can't be used with `--replay`.
+
+    tmp/main examples/wire-format.txt --absent Bo --absences 3
+
+prints this in place of the report:
+
+    Who can win could change with 1 absent.
+
+    Members: 8
+    Absent: Bo
+    To displace the survivor: more than 1/2 of the votes cast
+    Required order: JSON before CBOR
+    Can win now: CBOR, Protobuf
+
+    CBOR couldn't win without Ann
+    Protobuf couldn't win without Ann; line:9
+
+Each entry lists the fewest further people who bring it about. A proposal that can't win now, and
+then could, gets a "could win" entry with an example agenda.
+
+The time grows with the number of different rankings to the power of N. Fifteen proposals with 30
+rankings and close votes take about a second for N of 2, and ten seconds for N of 3. With 60
+rankings, N of 3 takes over a minute.
 
 ## The file
 
@@ -79,15 +112,17 @@ proposals take a fraction of a second.
 
 ## What's proved, and what's only tested
 
-These are proved for every meeting:
+These are proved for every meeting, whoever is absent:
 
 - Each proposal's count is exactly the number of permitted agendas that it wins, and the counts add
   up exactly to the number of permitted agendas.
 - Every proposal that can win has an example agenda, which is permitted and which it wins.
 - The result is found to be independent of the agenda when one proposal wins under every permitted
   agenda, and only then.
-- Each vote is tallied as the rankings say, and a challenger displaces the survivor exactly when it
-  has the required majority. A tie or a minority never displaces the survivor.
+- Each vote is tallied as the rankings of those present say, and a challenger displaces the survivor
+  exactly when it has the required majority. A tie or a minority never displaces the survivor.
+- An absent member still counts among all members. A ranking that nobody present holds changes no
+  tally and no vote's result.
 - Once a replay's names have been read, it's refused exactly when the agenda isn't one of those that
   are counted. It finds its survivors by the same rule as the counts.
 - When order matters, no proposal displaces every rival, and every possible winner is in one of the
@@ -98,12 +133,18 @@ These are proved for every meeting:
 - The threats that are found for a certain winner are just the rivals that it can't displace.
 - A file that's accepted permits at least one agenda.
 - Counting, finding the examples and finding the circles always end, with no crash and no overflow.
+- `--absences` finds just the proposals that can win now. It finds a group for a proposal whenever
+  up to N further absences that leave somebody would change whether it can win, and no smaller group
+  would. So it finds no change only when there is none, and otherwise the fewest that make one.
+- Each group that it finds is of up to N people who are present, and leaves somebody. With them
+  marked absent too, the proposal can win if it couldn't, or can't if it could. The agenda for a
+  "could win" entry is permitted, and the proposal then wins it.
 
-The proofs start from the rankings, majority and orders as they were read, and stop at the results
-before they're put into words. These are only tested:
+The proofs start from the rankings, majority, orders and absences as they were read, and stop at the
+results before they're put into words. These are only tested:
 
-- **Reading the file and a replay's names,** including that a mistake is refused with its reason, and
-  that a correct file is accepted.
+- **Reading the file, who is absent and a replay's names,** including that a mistake is refused with
+  its reason, and that a correct file is accepted.
 - **Everything that's printed,** and the code that hands each result on to be printed. The report and
   the replay are compared with a model that holds every permitted meeting vote by vote. That covers
   the verdict, the ground rules, the counts, shares and order of the rows, the examples, each step of
@@ -111,8 +152,14 @@ before they're put into words. These are only tested:
   seven to fifteen, orders that leave under 2,000 agendas. Every order of up to five proposals is
   replayed. Fifteen with no required order are tried on rankings whose answer is known by symmetry,
   in a test and through the built program.
+- **What's printed when members are absent.** The report and the replay are compared with the same
+  model, with up to three absent. `--absences` is compared with trying every absence, for up to four
+  proposals. That covers which of the smallest groups is chosen, and that an entry's example is the
+  report's. Entries are also checked against the report and a replay, for up to eight proposals, and
+  for fifteen through the built program, which has ten seconds for 30 rankings and N of 2.
 - **Which example and which circles are chosen:** that the example is the first in dictionary order,
   that the search for a way round a circle finds a shortest one, and that the circles link all the
   winners to each other with none that adds nothing.
-- **That reading, tallying, replaying and printing never crash.** Their arithmetic and indexes are
-  checked as the program runs, so a slip there would stop it and not give a wrong number.
+- **That reading, tallying, trying absences, replaying and printing never crash.** Their arithmetic
+  and indexes are checked as the program runs, so a slip there would stop it and not give a wrong
+  number.
