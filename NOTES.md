@@ -1,8 +1,11 @@
 # Notes
 
 ## Open questions about the spec
-- **Should a member's name be allowed a semicolon?** It is, since such a file was accepted before.
-  But lists of people are separated by semicolons, so `member Ann; Bo:` reads as two in them.
+- **Should a number of votes that's half the members or fewer carry a tied or a lost vote?** With
+  `majority: 3 votes` and eight members, a challenger can have its three votes and lose 3 to 5, or
+  tie 4 to 4. Rule 5 forbids displacing the survivor then, so it stays. Such a file is accepted, and
+  its rule is still stated as just "at least 3 votes". Should that line add "and more for than
+  against", or should the file be refused, as a share of half or less is?
 
 ## Rules that must always hold
 1. A proposal's count is exactly the number of permitted agendas that it would win.
@@ -12,7 +15,8 @@
 4. The result is called independent of the agenda when one proposal wins under all permitted
    agendas, and only then.
 5. A survivor is displaced when the challenger has the required majority, and only then. It's never
-   displaced by a proposal that no more of the members present prefer.
+   displaced by a proposal that no more of the members present prefer. So where the majority is a
+   number of votes, a challenger needs that many, and also more for than against.
 6. When order matters, every possible winner is in a circle or a standoff that is shown, and every
    step of those is true of the rankings of those present, and is a vote that some permitted agenda
    holds.
@@ -23,14 +27,23 @@
    least one, would change it. No entry is missing, and no smaller group brings an entry about.
 10. Every entry is borne out by the report with those people absent too, and its agenda then replays
     to that winner.
+11. A challenger with fewer votes than a stated number never displaces the survivor, whoever is
+    absent. Abstentions and absences don't lower the number.
 
 ## Other rules that a user would notice
-- A majority is a share of the votes cast, unless the file says `of all members`.
-- Exactly half is no majority. A rule that half or fewer could meet is refused, and a tied vote keeps
+- A majority that's a share is of the votes cast, unless the file says `of all members`.
+- Exactly half is no majority. A share that half or fewer could meet is refused, and a tied vote keeps
   the survivor.
+- A number of votes is written in digits alone, with a space after it, so `+5 votes`, `1,200 votes`
+  and `5votes` are refused. It's stated as `at least 1 vote` or `at least 1,200 votes`.
+- A number of votes is refused at the majority's line if it's below 1, isn't whole, follows
+  `more than`, has `of all members` or `of the votes cast` after it, or is more than the members,
+  counting any who are absent. That last is only reported if the file has no other mistake.
+- If too few are present to reach a number of votes, nothing is displaced, and the opener wins.
 - A ranking that leaves a proposal out is refused.
 - A, B, C and B, A, C are two agendas, since the first proposal is the first survivor.
 - `member Ann, Bo: …` is one member, since a name may be written `Lee, Ann`.
+- A member's name may hold a semicolon, though `member Ann; Bo:` then reads as two in a list of people.
 - `order: A before B, B` is read as `A before B`, and `A before B, B before C` as a chain.
 - Keywords and names match in any case and spacing. The report spells names as `proposals:` does.
 - Characters that aren't drawn, such as a zero-width space, don't tell two names apart, and aren't a
