@@ -19,10 +19,17 @@ pub table Base | words: Str {
   all_members  | "all members"
 }
 
-pub data Majority { bound: Bound, numerator: Int, denominator: Int, base: Base }
+pub data Share { bound: Bound, numerator: Int, denominator: Int, base: Base }
   where is_majority(bound, numerator, denominator)
 
-pub const simple = Majority { bound: :more_than, numerator: 1, denominator: 2, base: :votes_cast }
+pub type VoteCount = Int where it >= 1
+
+pub type Majority =
+  | share(Share)
+  | votes(VoteCount)  // At least this many in favor, however many abstain or are absent.
+
+pub const over_half = Share { bound: :more_than, numerator: 1, denominator: 2, base: :votes_cast }
+pub const simple = Majority.share(over_half)
 
 // Whether half falls short of a share, and everyone together meets it.
 pub fn is_majority(bound: Bound, numerator: Int, denominator: Int) -> Bool {
@@ -34,19 +41,14 @@ pub fn is_majority(bound: Bound, numerator: Int, denominator: Int) -> Bool {
   }
 }
 
-pub spec fn Majority.is_reached(self, in_favor: Int, against: Int, members: Int) -> Bool {
+pub spec fn Share.is_reached(self, in_favor: Int, against: Int, members: Int) -> Bool {
   counted = if @base == :all_members { members } else { in_favor + against }
   surplus = in_favor * @denominator - counted * @numerator
   in_favor > 0 and (surplus > 0 or surplus == 0 and @bound == :at_least)
 }
 
-pub fn Majority.is_met(self, tally: Tally) -> Bool {
+fn Share.is_met(self, tally: Tally) -> Bool {
   claim result == @is_reached(tally.in_favor, tally.against, tally.members)
-
-  // Whatever the rule, a tie or a minority never displaces the survivor, and everyone together
-  // does.
-  claim if result { tally.in_favor > tally.against }
-  claim if tally.in_favor == tally.members and tally.members > 0 { result }
 
   // With no votes cast, none would be "at least two thirds" of them.
   if tally.in_favor == 0 { return false }
@@ -63,7 +65,45 @@ pub fn Majority.is_met(self, tally: Tally) -> Bool {
   }
 }
 
-pub fn Majority.describe(self) -> Text {
+fn Share.describe(self) -> Text {
   share = if @denominator == 100 { "{@numerator}%" } else { "{@numerator}/{@denominator}" }
   "{@bound.words} {share} of {@base.words}"
+}
+
+pub spec fn Majority.is_reached(self, in_favor: Int, against: Int, members: Int) -> Bool {
+  match self {
+    :share(share) => share.is_reached(in_favor, against, members)
+    :votes(needed) => in_favor >= needed and in_favor > against
+  }
+}
+
+// Whether it asks for no more votes than there are members.
+pub spec fn Majority.is_within_reach(self, members: Int) -> Bool {
+  if self is :votes(needed) { needed <= members } else { true }
+}
+
+pub fn Majority.is_met(self, tally: Tally) -> Bool {
+  claim result == @is_reached(tally.in_favor, tally.against, tally.members)
+
+  // Whatever the rule, a tie or a minority never displaces the survivor, and everyone together
+  // does, if the rule doesn't ask for more than everyone.
+  claim if result { tally.in_favor > tally.against }
+  claim if tally.in_favor == tally.members
+      and tally.members > 0
+      and @is_within_reach(tally.members) {
+    result
+  }
+
+  match self {
+    :share(share) => share.is_met(tally)
+    // Half of the members or fewer can reach a small number, even in a vote that they lose.
+    :votes(needed) => tally.in_favor >= needed and tally.in_favor > tally.against
+  }
+}
+
+pub fn Majority.describe(self) -> Text {
+  match self {
+    :share(share) => share.describe()
+    :votes(needed) => "at least {needed.with_noun("vote", "votes")}"
+  }
 }

@@ -1,5 +1,5 @@
 fn two_thirds(bound: Bound, base: Base) -> Majority {
-  Majority { bound, numerator: 2, denominator: 3, base }
+  :share(Share { bound, numerator: 2, denominator: 3, base })
 }
 
 test "a simple majority is more for than against" {
@@ -26,7 +26,13 @@ test "the survivor stays if everyone abstains" {
 
 test "the largest numbers are compared exactly" {
   most = Int.max_value()
-  rule = Majority { bound: :more_than, numerator: most - 1, denominator: most, base: :all_members }
+  rule = Majority.share(Share {
+    bound: :more_than,
+    numerator: most - 1,
+    denominator: most,
+    base: :all_members,
+  })
+
   expect rule.is_met(Tally { in_favor: most, against: 0, members: most })
   expect not rule.is_met(Tally { in_favor: most - 1, against: 1, members: most })
 }
@@ -36,4 +42,23 @@ test "a majority is over half, and within reach" {
   expect not is_majority(:at_least, 1, 2) and not is_majority(:more_than, 49, 100)
   expect not is_majority(:more_than, 1, 1) and not is_majority(:at_least, 3, 2)
   expect not is_majority(:at_least, 0, 0)
+}
+
+test "a number of votes has to be reached, however many abstain" {
+  (rule, members) = (Majority.votes(5), each(5, 9, 1000))
+  expect rule.is_met(Tally { in_favor: 5, against: 0, members })
+  expect not rule.is_met(Tally { in_favor: 4, against: 0, members })
+}
+
+test "a tie or a minority keeps the survivor, even if it has the number of votes" {
+  rule = Majority.votes(3)
+  expect rule.is_met(Tally { in_favor: 3, against: 2, members: 8 })
+  expect not rule.is_met(Tally { in_favor: 4, against: 4, members: 8 })
+  expect not rule.is_met(Tally { in_favor: 3, against: 5, members: 8 })
+}
+
+test "a number of votes is stated in the singular, or with commas" {
+  expect Majority.votes(1).describe() == "at least 1 vote"
+  expect Majority.votes(5).describe() == "at least 5 votes"
+  expect Majority.votes(1200).describe() == "at least 1,200 votes"
 }

@@ -1,7 +1,7 @@
 // Reads the parts of a line: names, rankings, agendas, orders and majorities.
 import unicode
 import ./contest { lists_each_once, max_proposals }
-import ./majority { Base, Bound, Majority, is_majority }
+import ./majority { Base, Bound, Majority, Share, is_majority }
 import ./meeting { Names }
 import ./problem { Problem }
 
@@ -147,10 +147,10 @@ pub fn read_majority(text: Str) -> Majority {
     else => fail Problem.bad_majority
   }
 
-  if amount == "simple" { return Majority { ..majority.simple, base } }
+  if amount == "simple" { return :share(Share { ..majority.over_half, base }) }
   bound: Bound = if amount.starts_with("more than ") { :more_than } else { :at_least }
   share = amount.trim_prefix("{bound.words} ")
   (numerator, denominator) = read_share(share) else fail Problem.bad_majority
   if not is_majority(bound, numerator, denominator) { fail Problem.not_a_majority }
-  Majority { bound, numerator, denominator, base }
+  :share(Share { bound, numerator, denominator, base })
 }
