@@ -18,6 +18,7 @@ import ./report
 //   member Ann: A > B > C
 //   3 members: C > A = B
 // A majority may also be a share, as in "2/3" or "more than 60% of all members".
+// Or it may be a number, as in "5 votes". A challenger always needs more for than against.
 data Options {
   file: cli.FileOrDash?,
   absent: List<Text>,  // a member who stays away, by name or as "line:5" for a shared ranking

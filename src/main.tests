@@ -72,6 +72,7 @@ test "a missing file or a wrong option exits with 2" with scenarios {
       == CommandResult { exit_code: 2, stderr: "agenda: \"x\": no such file or folder\n" }
     expect run_command("--nonsense").exit_code == 2
     expect run_command("--help").stdout.contains("proposals: A, B, C")
+    expect run_command("--help").stdout.contains("5 votes")
   })
 }
 

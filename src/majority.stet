@@ -104,6 +104,6 @@ pub fn Majority.is_met(self, tally: Tally) -> Bool {
 pub fn Majority.describe(self) -> Text {
   match self {
     :share(share) => share.describe()
-    :votes(needed) => "at least {needed.with_noun("vote", "votes")}"
+    :votes(needed) => "at least {needed.with_noun("vote")}"
   }
 }

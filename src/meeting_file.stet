@@ -18,6 +18,7 @@ pub data Mistake { line: Int?, problem: Problem }
 type Draft {
   proposals: Proposals? = none,
   majority: Majority? = none,
+  majority_line: Int? = none,
   precedes: Relation = no_pairs,
   ballots: List<Ballot> = [],
   members: Members = 0,
@@ -90,6 +91,7 @@ fn Draft.add_line(edit self, line_number: Int, bytes: [u8]) {
     ["majority"] => {
       if @majority is not none { fail Problem.repeated_line("majority") }
       @majority = phrases.read_majority(value)
+      @majority_line = line_number
     }
     ["order"] => @add_order(value)
     ["member", ..] => {
@@ -117,6 +119,9 @@ fn Draft.finish(take self) -> Meeting {
 
 pub fn read(file: [u8]) -> Meeting {
   claim if succeeds { permits_an_agenda(result.proposals.size, result.precedes) }
+  claim if succeeds {
+    result.majority.is_within_reach(result.ballots.sum(ballot => ballot.members))
+  }
 
   contents = file.strip_prefix("\u{feff}") else file
   var draft = Draft {}, line = 0
@@ -125,5 +130,13 @@ pub fn read(file: [u8]) -> Meeting {
     draft.add_line(line, bytes) catch problem { fail Mistake { line, problem } }
   }
 
-  draft.finish() catch problem { fail Mistake { line: none, problem } }
+  majority_line = draft.majority_line
+  meeting = draft.finish() catch problem { fail Mistake { line: none, problem } }
+
+  // This has to wait until now, since rankings may come after the majority.
+  if meeting.majority is :votes(needed) and needed > meeting.members() {
+    fail Mistake { line: majority_line, problem: :too_many_votes(needed, meeting.members()) }
+  }
+
+  meeting
 }

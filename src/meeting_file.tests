@@ -125,6 +125,18 @@ test "a number of members is positive, and the total fits" {
   }
 }
 
+test "more votes than members are refused at the majority's line, wherever that is" {
+  (at, needed) = (each(0..=3), each(1..=4))
+  var lines: List<Text> = ["proposals: A, B", "member Ann: B > A", "2 members: A > B"]
+  lines.insert(at, "majority: {needed} votes")
+  file = lines.join("\n")
+  if needed <= 3 {
+    expect read(file).majority == :votes(needed)
+  } else {
+    expect mistake_in(file) == "{at + 1}: this needs 4 votes, but the file has only 3 members"
+  }
+}
+
 test "an impossible order is refused at the line that closes the loop" {
   expect mistake_in(heading + "order: A before B before C\norder: C before A")
     == "4: no agenda can have A before B before C before A"
@@ -147,7 +159,9 @@ test "a refusal says what was expected" {
   expect mistake_in("proposals: A = B")
     == "1: 'A = B' can't be a name, since '>', '=' and 'before' separate names"
   expect mistake_in("majority: most")
-    == "1: expected a majority such as 'simple', '2/3' or 'more than 60% of all members'"
+    == "1: expected a majority such as 'simple', '5 votes', '2/3' or 'more than 60% of all members'"
+  expect mistake_in("majority: more than 5 votes")
+    == "1: expected just 'N votes' or 'at least N votes', where N is 1 or more, in digits"
   expect mistake_in(heading + "0 members: A > B > C")
     == "3: expected 1 or more members, and at most 9223372036854775807 in all"
   expect mistake_in(heading + "order: A before B, C before A")

@@ -1,7 +1,7 @@
 // Reads the parts of a line: names, rankings, agendas, orders and majorities.
 import unicode
 import ./contest { lists_each_once, max_proposals }
-import ./majority { Base, Bound, Majority, Share, is_majority }
+import ./majority { Base, Bound, Majority, Share, VoteCount, is_majority }
 import ./meeting { Names }
 import ./problem { Problem }
 
@@ -137,7 +137,13 @@ fn read_share(text: Str) -> (Int, Int)? {
   (try numerator.to_int(), try (try denominator).to_int())
 }
 
-// Reads "simple", or a share with an optional bound before it and an optional base after it.
+// Reads the "5" or "at least 5" that comes before "votes".
+fn read_vote_count(text: Str) -> VoteCount? {
+  VoteCount.of(try text.trim_prefix("at least ").parse_digits(10))
+}
+
+// Reads a number of votes, "simple", or a share with an optional bound before it and an optional
+// base after it.
 pub fn read_majority(text: Str) -> Majority {
   phrase = tidy(text).lower_ascii()
   (amount, base_words) = phrase.cut_text(" of ")
@@ -145,6 +151,11 @@ pub fn read_majority(text: Str) -> Majority {
     "votes cast" | "the votes cast" => :votes_cast
     "members" | "all members" => :all_members
     else => fail Problem.bad_majority
+  }
+
+  if amount.cut_last(' ') is (count, some("vote" | "votes")) {
+    if base_words is not none { fail Problem.bad_vote_count }
+    return :votes(read_vote_count(count) else fail Problem.bad_vote_count)
   }
 
   if amount == "simple" { return :share(Share { ..majority.over_half, base }) }

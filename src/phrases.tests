@@ -57,3 +57,36 @@ test "a majority that can't be read, or isn't one, is refused" {
     each("1/2", "50%", "101%", "more than 100%", "2/0", "-2/-3")
   ) fails :not_a_majority
 }
+
+test "the ways to write a number of votes" {
+  five = each("5 votes", "5 vote", "at least 5 votes", " At \t Least\u{a0}5  VOTES ", "05 votes")
+  expect read_majority(five) == :votes(5)
+  expect read_majority(each("1 vote", "1 votes", "at least 1 vote")) == :votes(1)
+  expect read_majority("{Int.max_value()} votes") == :votes(Int.max_value())
+}
+
+test "a number of votes is 1 or more, in digits alone" {
+  number = each(
+    "0",
+    "-1",
+    "+5",
+    "2.5",
+    "5.0",
+    "2/3",
+    "60%",
+    "five",
+    "1,200",
+    "1 200",
+    "9223372036854775808",
+  )
+  expect read_majority("{each("", "at least ")}{number} votes") fails :bad_vote_count
+}
+
+test "a number of votes takes no other bound, and no base" {
+  expect read_majority("{each("more than", "at least at least")} 5 votes") fails :bad_vote_count
+  base = each("all members", "members", "the votes cast", "votes cast")
+  expect read_majority("5 votes of {base}") fails :bad_vote_count
+  expect read_majority(
+    each("votes", "5votes", "5 votes cast", "5 of all members", "5 votes of us")
+  ) fails :bad_majority
+}

@@ -19,6 +19,8 @@ pub type Problem =
   | no_rankings
   | bad_majority
   | not_a_majority
+  | bad_vote_count
+  | too_many_votes(Int, Int)
   | bad_order
   | ambiguous_order
   | circular_order(List<Text>)
@@ -46,8 +48,13 @@ pub fn Problem.message(self) -> Text {
     :repeated_member(name) => "'{name}' already has a ranking"
     :bad_member_count => "expected 1 or more members, and at most {Int.max_value()} in all"
     :no_rankings => "there are no rankings, such as 'member Ann: A > B'"
-    :bad_majority => "expected a majority such as 'simple', '2/3' or 'more than 60% of all members'"
+    :bad_majority =>
+      "expected a majority such as 'simple', '5 votes', '2/3' or 'more than 60% of all members'"
     :not_a_majority => "a majority has to be over half, and no more than everyone"
+    :bad_vote_count =>
+      "expected just 'N votes' or 'at least N votes', where N is 1 or more, in digits"
+    :too_many_votes(votes, members) =>
+      "this needs {votes.with_noun("vote")}, but the file has only {members.with_noun("member")}"
     :bad_order => "expected an order such as 'A before B'"
     :ambiguous_order => "this could be one chain or several, so give each 'before' its own line"
     :circular_order(names) => "no agenda can have {names.join(" before ")}"
