@@ -268,3 +268,165 @@ test "--absences with another number, or with --replay, is a wrong option" with 
     }
   })
 }
+
+test "reports by a number of votes" with scenarios {
+  file = wire_format.utf8_lossy().replace("majority: simple", "majority: 5 votes")
+  with_tool(() => {
+    expect run_command("", input: file) == CommandResult {
+      stdout: """
+        The agenda decides: 2 proposals can win, depending on the order.
+
+        Members: 8
+        To displace the survivor: at least 5 votes
+        Required order: JSON before CBOR
+
+        Proposal       Agendas won  Share
+        CBOR                     8  66.7%
+        Protobuf                 4  33.3%
+        JSON                     0   0.0%
+        XML                      0   0.0%
+        All permitted           12
+
+        Example agendas
+          CBOR wins with: JSON, Protobuf, CBOR, XML
+          Protobuf wins with: JSON, CBOR, Protobuf, XML
+
+        Why the order matters
+          No proposal can displace every rival.
+          A proposal can win only if each rival that displaces it is knocked out before they meet.
+
+          Circle: Protobuf, JSON, CBOR
+            Protobuf displaces JSON, 6 to 2.
+            JSON displaces CBOR, 5 to 3.
+            CBOR displaces Protobuf, 5 to 3.
+
+        Members who prefer the row to the column (* is enough to displace it)
+                         (1)  (2)  (3)  (4)
+          (1)  JSON       -    5*   2    5*
+          (2)  CBOR       3    -    5*   4
+          (3)  Protobuf   6*   3    -    7*
+          (4)  XML        3    3    1    -
+
+        """,
+    }
+  })
+}
+
+const four_of_five = """
+  proposals: Keep, Amend, Drop
+  majority: At  Least 4 VOTES
+  member Ann: Amend > Keep > Drop
+  member Bo: Amend > Drop > Keep
+  2 members: Amend > Keep = Drop
+  member Cy: Drop > Keep > Amend
+
+  """
+
+test "absences don't lower a number of votes, so the opener wins if too few are present"
+    with scenarios {
+  with_tool(() => {
+    arguments = "--absent Bo --absent Cy --replay 'Keep, Amend, Drop'"
+    expect run_command(arguments, input: four_of_five) == CommandResult {
+      stdout: """
+        Absent: Bo; Cy
+        To displace the survivor: at least 4 votes
+
+        Keep opens.
+        Amend fails to displace Keep, 3 to 0.
+        Drop fails to displace Keep, 0 to 1.
+        Keep wins.
+
+        """,
+    }
+  })
+}
+
+test "--absences goes by a number of votes" with scenarios {
+  with_tool(() => {
+    expect run_command("--absences 2", input: four_of_five) == CommandResult {
+      stdout: """
+        Who can win could change with 1 absent.
+
+        Members: 5
+        To displace the survivor: at least 4 votes
+        Can win now: Amend
+
+        Keep could win without Ann
+          Keep wins with: Keep, Amend, Drop
+        Drop could win without Ann
+          Drop wins with: Drop, Keep, Amend
+
+        """,
+    }
+  })
+}
+
+test "a large number of votes, given after the rankings" with scenarios {
+  file =
+    "proposals: Old, New\n1200 members: New > Old\n300 members: Old > New\nmajority: 1200 votes\n"
+  with_tool(() => {
+    expect run_command("--replay 'Old, New'", input: file) == CommandResult {
+      stdout: """
+        To displace the survivor: at least 1,200 votes
+
+        Old opens.
+        New displaces Old, 1,200 to 300.
+        New wins.
+
+        """,
+    }
+  })
+}
+
+test "a majority of one vote" with scenarios {
+  file = "proposals: A, B\nmajority: 1 vote\nmember Ann: B > A\n"
+  with_tool(() => {
+    expect run_command("--replay 'A, B'", input: file) == CommandResult {
+      stdout: """
+        To displace the survivor: at least 1 vote
+
+        A opens.
+        B displaces A, 1 to 0.
+        B wins.
+
+        """,
+    }
+  })
+}
+
+test "a minority with the number of votes doesn't displace the survivor" with scenarios {
+  file = "proposals: A, B\nmajority: 3 votes\n5 members: A > B\n3 members: B > A\n"
+  with_tool(() => {
+    expect run_command("--replay 'A, B'", input: file) == CommandResult {
+      stdout: """
+        To displace the survivor: at least 3 votes
+
+        A opens.
+        B fails to displace A, 3 to 5.
+        A wins.
+
+        """,
+    }
+  })
+}
+
+fn expect_file_refused(file: Str, reason: Str) {
+  expect run_command("", input: file)
+    == CommandResult { exit_code: 1, stderr: "agenda: {reason}\n" }
+}
+
+test "a number of votes that can't be exits with 1, and gives its line" with scenarios {
+  bad_count =
+    "line 2: expected just 'N votes' or 'at least N votes', where N is 1 or more, in digits"
+  with_tool(() => {
+    expect_file_refused(
+      "proposals: A, B\n\nmajority: 4 votes\nmember Ann: B > A\n2 members: A > B\n",
+      "line 3: this needs 4 votes, but the file has only 3 members",
+    )
+    expect_file_refused("proposals: A, B\nmajority: 0 votes\nmember Ann: B > A\n", bad_count)
+    expect_file_refused(
+      "proposals: A, B\nmajority: 2 votes of all members\nmember Ann: B > A\n2 members: A > B\n",
+      bad_count,
+    )
+  })
+}
