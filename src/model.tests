@@ -4,6 +4,7 @@ import random
 
 pub const letters = ["A", "B", "C", "D", "E", "F", "G", "H", "I", "J", "K", "L", "M", "N", "O"]
 
+// N stands for a number of votes, which depends on the size of the group.
 pub table Rule | text: Str                 | printed: Str {
   simple       | "simple"                  | "more than 1/2 of the votes cast"
   two_thirds   | "2/3"                     | "at least 2/3 of the votes cast"
@@ -11,6 +12,17 @@ pub table Rule | text: Str                 | printed: Str {
   most_members | "simple of all members"   | "more than 1/2 of all members"
   three_fifths | "at least 3/5 of members" | "at least 3/5 of all members"
   unanimous    | "100%"                    | "at least 100% of the votes cast"
+  few_votes    | "N votes"                 | "at least N"
+  most_votes   | "at least N votes"        | "at least N"
+  all_but_one  | "N votes"                 | "at least N"
+}
+
+// A tie or a minority can reach the first, and two absences put the last out of reach.
+table votes_needed(rule: Rule, members: Int) -> Int? {
+  :few_votes   | _ => (members + 2) / 3
+  :most_votes  | _ => members / 2 + 1
+  :all_but_one | _ => max(members - 1, 1)
+  _            | _ => none
 }
 
 table carries(rule: Rule, yes: Int, no: Int, members: Int) -> Bool {
@@ -20,6 +32,7 @@ table carries(rule: Rule, yes: Int, no: Int, members: Int) -> Bool {
   :most_members | _ | _ | _ => 2 * yes > members
   :three_fifths | _ | _ | _ => 5 * yes >= 3 * members
   :unanimous    | _ | _ | _ => yes > 0 and no == 0
+  _             | _ | _ | _ => votes_needed(rule, members) is some(n) and yes >= n and yes > no
 }
 
 // Members who think alike, and their liking for each proposal. Higher is better.
@@ -73,8 +86,18 @@ pub fn names(proposals: [Int]) -> Text { proposals.map(proposal => letters[propo
 
 pub fn Group.proposals(self) -> List<Int> { List.filled_by(@size, proposal => proposal) }
 
+fn Group.entered_rule(self) -> Text {
+  needed = votes_needed(@rule, @members()) else return @rule.text
+  @rule.text.replace("N", "{needed}")
+}
+
+pub fn Group.printed_rule(self) -> Text {
+  needed = votes_needed(@rule, @members()) else return @rule.printed
+  @rule.printed.replace("N", if needed == 1 { "1 vote" } else { "{needed.with_commas()} votes" })
+}
+
 pub fn Group.file(self) -> Text {
-  var file = "proposals: {names(@proposals())}\nmajority: {@rule.text}\n"
+  var file = "proposals: {names(@proposals())}\nmajority: {@entered_rule()}\n"
   for (earlier, later) in @required {
     file.add("order: {letters[earlier]} before {letters[later]}\n")
   }
@@ -137,7 +160,7 @@ pub fn Group.absent_line(self) -> Text {
 
 pub fn Group.ground_rules(self) -> Text {
   var text = "Members: {@members().with_commas()}\n{@absent_line()}"
-  text.add("To displace the survivor: {@rule.printed}\n")
+  text.add("To displace the survivor: {@printed_rule()}\n")
   for earlier in @proposals() {
     later = @proposals().filter(proposal => @required.has((earlier, proposal)))
     if later.size > 0 {

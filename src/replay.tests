@@ -5,7 +5,7 @@ import ./samples { all_orders, enter }
 
 fn expected_minutes(group: Group, agenda: [Int]) -> Text {
   var minutes = group.absent_line()
-  minutes.add("To displace the survivor: {group.rule.printed}\n\n{letters[agenda[0]]} opens.\n")
+  minutes.add("To displace the survivor: {group.printed_rule()}\n\n{letters[agenda[0]]} opens.\n")
   for at in 1..agenda.size {
     (survivor, challenger) = (group.winner(agenda[..at]), agenda[at])
     (yes, no) = (group.preferring(challenger, survivor), group.preferring(survivor, challenger))

@@ -95,7 +95,7 @@ test "the report agrees with holding every meeting" (size: FewProposals, rule: R
 
 test "the report agrees with holding every meeting, at each size up to fifteen" {
   size = each(7..=15)
-  expect_same_as_model(random_group(size, Rule.all[size % Rule.all.size], u32(size)))
+  expect_same_as_model(random_group(size, each(Rule.all), u32(size)))
 }
 
 test "the report goes by those present" (size: FewProposals, rule: Rule, seed: u32) {
