@@ -94,6 +94,11 @@ pub fn Majority.is_met(self, tally: Tally) -> Bool {
     result
   }
 
+  // A number that's over half of the members is all that a challenger needs.
+  claim if self is :votes(needed) and 2 * needed > tally.members {
+    result == (tally.in_favor >= needed)
+  }
+
   match self {
     :share(share) => share.is_met(tally)
     // Half of the members or fewer can reach a small number, even in a vote that they lose.
