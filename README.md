@@ -105,10 +105,16 @@ rankings, N of 3 takes over a minute.
 |-|-|
 | `proposals: A, B, C` | One to fifteen names. It comes once, before any line that uses them. A name can't contain `,`, `>`, `=` or the word `before`. |
 | `majority: simple` | What a challenger needs to displace the survivor. It comes once. `simple` is more for than against. `2/3` or `60%` is at least that share of the votes cast, and you can write `more than 2/3`. Add `of all members` to count those who abstain too. |
+| `majority: 5 votes` | The majority as a number instead: at least five of those present have to prefer the challenger. You can write `at least 5 votes`, or `1 vote`. It's in digits, from 1 to the number of members. |
 | `order: A before B` | A must come somewhere earlier than B. Give any number of these. `A before B before C` and `A, B before C` work too. |
 | `member Ann: A > B = C` | One member's ranking of all the proposals, best first. Ann abstains between B and C. |
 | `3 members: C > B > A` | A ranking that several members share. |
 | `# …` | A comment, on a line of its own. |
+
+Abstentions and absences don't lower a number of votes. If too few are present to reach it, nothing
+is displaced, and whichever proposal opens the agenda wins. A challenger always needs more for than
+against too, so under `3 votes` it fails on 3 to 5, or 4 to 4. That only matters if the number is
+half the members or fewer.
 
 ## What's proved, and what's only tested
 
@@ -121,6 +127,9 @@ These are proved for every meeting, whoever is absent:
   agenda, and only then.
 - Each vote is tallied as the rankings of those present say, and a challenger displaces the survivor
   exactly when it has the required majority. A tie or a minority never displaces the survivor.
+- A challenger with fewer votes than a stated number never displaces the survivor. One with that
+  many does, if it has more for than against, which it always has if the number is over half the
+  members.
 - An absent member still counts among all members. A ranking that nobody present holds changes no
   tally and no vote's result.
 - Once a replay's names have been read, it's refused exactly when the agenda isn't one of those that
@@ -131,7 +140,7 @@ These are proved for every meeting, whoever is absent:
   first, and then shorter ones.
 - An agenda's winner never meets a rival that displaces it, since each is knocked out earlier.
 - The threats that are found for a certain winner are just the rivals that it can't displace.
-- A file that's accepted permits at least one agenda.
+- A file that's accepted permits at least one agenda, and asks for no more votes than it has members.
 - Counting, finding the examples and finding the circles always end, with no crash and no overflow.
 - `--absences` finds just the proposals that can win now. It finds a group for a proposal whenever
   up to N further absences that leave somebody would change whether it can win, and no smaller group
@@ -151,7 +160,8 @@ results before they're put into words. These are only tested:
   the explanation, and the grid. The model tries any required order for up to six proposals, and for
   seven to fifteen, orders that leave under 2,000 agendas. Every order of up to five proposals is
   replayed. Fifteen with no required order are tried on rankings whose answer is known by symmetry,
-  in a test and through the built program.
+  in a test and through the built program. The model has six shares and three numbers of votes, of
+  which one is small enough for a minority to reach.
 - **What's printed when members are absent.** The report and the replay are compared with the same
   model, with up to three absent. `--absences` is compared with trying every absence, for up to four
   proposals. That covers which of the smallest groups is chosen, and that an entry's example is the
