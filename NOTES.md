@@ -32,8 +32,8 @@
 
 ## Other rules that a user would notice
 - A majority that's a share is of the votes cast, unless the file says `of all members`.
-- Exactly half is no majority. A share that half or fewer could meet is refused, and a tied vote keeps
-  the survivor.
+- Exactly half is no majority. A share that half or fewer could meet is refused, and a tied vote
+  keeps the survivor.
 - A number of votes is written in digits alone, with a space after it, so `+5 votes`, `1,200 votes`
   and `5votes` are refused. It's stated as `at least 1 vote` or `at least 1,200 votes`.
 - A number of votes is refused at the majority's line if it's below 1, isn't whole, follows
@@ -43,7 +43,8 @@
 - A ranking that leaves a proposal out is refused.
 - A, B, C and B, A, C are two agendas, since the first proposal is the first survivor.
 - `member Ann, Bo: …` is one member, since a name may be written `Lee, Ann`.
-- A member's name may hold a semicolon, though `member Ann; Bo:` then reads as two in a list of people.
+- A member's name may hold a semicolon, though `member Ann; Bo:` then reads as two in a list of
+  people.
 - `order: A before B, B` is read as `A before B`, and `A before B, B before C` as a chain.
 - Keywords and names match in any case and spacing. The report spells names as `proposals:` does.
 - Characters that aren't drawn, such as a zero-width space, don't tell two names apart, and aren't a
