@@ -118,36 +118,51 @@ half the members or fewer.
 
 ## What's proved, and what's only tested
 
-These are proved for every meeting, whoever is absent:
+These are proved for every meeting, whoever is absent.
 
-- Each proposal's count is exactly the number of permitted agendas that it wins, and the counts add
-  up exactly to the number of permitted agendas.
-- Every proposal that can win has an example agenda, which is permitted and which it wins.
-- The result is found to be independent of the agenda when one proposal wins under every permitted
-  agenda, and only then.
+**Votes**
+
 - Each vote is tallied as the rankings of those present say, and a challenger displaces the survivor
   exactly when it has the required majority. A tie or a minority never displaces the survivor.
 - A challenger with fewer votes than a stated number never displaces the survivor. One with that
   many does, if it has more for than against, which it always has if the number is over half the
   members.
-- An absent member still counts among all members. A ranking that nobody present holds changes no
-  tally and no vote's result.
-- Once a replay's names have been read, it's refused exactly when the agenda isn't one of those that
-  are counted. It finds its survivors by the same rule as the counts.
-- When order matters, no proposal displaces every rival, and every possible winner is in one of the
-  circles or standoffs that are found. None has a proposal twice, and each of their steps is true.
-  Each step is a vote that some permitted agenda holds, with that result. Decisive circles come
-  first, and then shorter ones.
-- An agenda's winner never meets a rival that displaces it, since each is knocked out earlier.
-- The threats that are found for a certain winner are just the rivals that it can't displace.
+- An absent member still counts in a majority of all members. A ranking that nobody present holds
+  changes no tally and no vote's result.
+
+**Counts, examples and replays**
+
 - A file that's accepted permits at least one agenda, and asks for no more votes than it has members.
+- Each proposal's count is exactly the number of permitted agendas that it wins, and the counts add
+  up exactly to the number of permitted agendas.
+- Every proposal that can win has an example agenda, which is permitted and which it wins.
+- The result is found to be independent of the agenda when one proposal wins under every permitted
+  agenda, and only then.
+- Once a replay's names have been read, it's refused exactly when the agenda isn't permitted. It
+  finds its survivors by the same rule as the counts.
 - Counting, finding the examples and finding the circles always end, with no crash and no overflow.
-- `--absences` finds just the proposals that can win now. It finds a group for a proposal whenever
-  up to N further absences that leave somebody would change whether it can win, and no smaller group
-  would. So it finds no change only when there is none, and otherwise the fewest that make one.
-- Each group that it finds is of up to N people who are present, and leaves somebody. With them
-  marked absent too, the proposal can win if it couldn't, or can't if it could. The agenda for a
-  "could win" entry is permitted, and the proposal then wins it.
+
+**The explanation**
+
+- When order matters, no proposal displaces every rival, and every possible winner is in one of the
+  circles or standoffs that are found. None of those has a proposal twice. Circles with no standoff
+  are listed first, and after that the shorter come before the longer.
+- Each step of a circle is true of the rankings. In some permitted agenda its two proposals meet,
+  and the first survives. It may survive as the one that's challenged: above, JSON has the votes to
+  displace CBOR, but must come earlier, so a replay says "CBOR fails to displace JSON".
+- An agenda's winner never meets a rival that displaces it, since each is knocked out earlier.
+- When only the required order makes a winner certain, the rivals that are found as able to beat it
+  otherwise are exactly those that it can't displace.
+
+**`--absences N`**
+
+- The proposals that it finds can win now are exactly those that can.
+- A proposal gets an entry exactly when up to N more absences, leaving somebody, could change
+  whether it can win. So it finds no change only when there is none, and otherwise finds the fewest
+  absences that make one.
+- An entry's people are all present. With them absent too, the proposal can win if it couldn't, or
+  can't if it could, and no smaller group would do that.
+- The agenda for a "could win" entry is permitted, and the proposal wins it with those people absent.
 
 The proofs start from the rankings, majority, orders and absences as they were read, and stop at the
 results before they're put into words. These are only tested:
