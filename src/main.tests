@@ -430,3 +430,45 @@ test "a number of votes that can't be exits with 1, and gives its line" with sce
     )
   })
 }
+
+test "a member isn't counted again under another spelling" with scenarios {
+  (name, twin) =
+    each(("Yılmaz", "YILMAZ"), ("İpek", "ipek"), ("Νίκος", "ΝΙΚΟΣ"), ("O'Brien", "O’Brien"))
+  rankings = "member {name}: A > B\nmember Bo: B > A\nmember {twin}: A > B\n"
+  with_tool(() => {
+    expect_file_refused(
+      "proposals: A, B\nmajority: simple\n{rankings}",
+      "line 5: '{twin}' already has a ranking",
+    )
+  })
+}
+
+test "members and proposals are found under other spellings, and printed as entered"
+    with scenarios {
+  file = """
+    proposals: Kırmızı, Mavi
+    majority: simple
+    member İpek: Mavi > Kırmızı
+    member Νίκος: mavi > kirmizi
+    member O’Brien: MAVİ > KIRMIZI
+    member José: KIRMIZI > MAVİ
+    member Jose: Kırmızı > Mavi
+    member Bo: Mavi > Kırmızı
+
+    """
+
+  with_tool(() => {
+    arguments = `--absent ΝΙΚΟΣ --absent "o'brien" --absent ipek --replay "MAVİ, KIRMIZI"`
+    expect run_command(arguments, input: file) == CommandResult {
+      stdout: """
+        Absent: İpek; Νίκος; O’Brien
+        To displace the survivor: more than 1/2 of the votes cast
+
+        Mavi opens.
+        Kırmızı displaces Mavi, 2 to 1.
+        Kırmızı wins.
+
+        """,
+    }
+  })
+}
