@@ -29,6 +29,7 @@
     to that winner.
 11. A challenger with fewer votes than a stated number never displaces the survivor, whoever is
     absent. Abstentions and absences don't lower the number.
+12. A member has one ranking and one vote, under every spelling that counts as the same name.
 
 ## Other rules that a user would notice
 - A majority that's a share is of the votes cast, unless the file says `of all members`.
@@ -49,7 +50,10 @@
 - Keywords and names match in any case and spacing. The report spells names as `proposals:` does.
 - Characters that aren't drawn, such as a zero-width space, don't tell two names apart, and aren't a
   name by themselves.
-- A named member may have only one ranking. There has to be at least one ranking.
+- A Greek letter's breathing or diaeresis is an accent, so doesn't tell two names apart. An iota
+  subscript is the letter ι, as it is in capitals, so `ᾳ` matches `αι` and not `α`.
+- `İ` and `ı` stand for `i` in names, but not in keywords.
+- There has to be at least one ranking.
 - A vote in which everyone abstains keeps the survivor.
 - A percentage is a whole number. Two thirds is written `2/3`.
 - Required orders that contradict each other are refused, so at least one agenda is permitted.

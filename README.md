@@ -111,6 +111,16 @@ rankings, N of 3 takes over a minute.
 | `3 members: C > B > A` | A ranking that several members share. |
 | `# …` | A comment, on a line of its own. |
 
+Wherever the names of members or proposals are compared, these differences don't count:
+
+- Case, extra spaces, and characters that aren't drawn.
+- `I`, `İ`, `ı` and `i`, which are one letter.
+- Accents on a Greek letter, so `Νίκος` is `ΝΙΚΟΣ`.
+- `'`, `‘` and `’`, which are one apostrophe.
+
+Any other difference makes two names. So `José` and `Jose` are two members, with a vote each, as are
+`J. Lee` and `J.Lee`, or a name in full-width letters and in ordinary ones.
+
 Abstentions and absences don't lower a number of votes. If too few are present to reach it, nothing
 is displaced, and whichever proposal opens the agenda wins. A challenger always needs more for than
 against too, so under `3 votes` it fails on 3 to 5, or 4 to 4. That only matters if the number is

@@ -1,13 +1,13 @@
 // Reads who is known to be absent.
 import unicode
 import ./meeting { Meeting }
-import ./phrases { key_of }
+import ./phrases { folded, key_of }
 import ./problem { Problem }
 
 // Finds the ballot that "Ann" or "line:8" stands for. `named` has the ballot for each name's key.
 fn find_person(meeting: Meeting, named: Map<Text, Int>, who: Str) -> Int {
   // A name in the file ends at the first colon, so none can be taken for a line.
-  if who.cut(':') is (label, some(number)) and key_of(label) == "line" {
+  if who.cut(':') is (label, some(number)) and folded(label) == "line" {
     line = unicode.trim(number).parse_digits(10) else fail Problem.no_shared_ranking(who)
     return meeting.ballots.find_where(ballot => ballot.line == line and ballot.name is none)
       else fail Problem.no_shared_ranking(who)

@@ -34,7 +34,7 @@ test "a line is given in any case and spacing, even if one member has it" {
 }
 
 test "an unknown member is refused" {
-  who = each("Bo", "", "A", "6", "line 6", "row:6", "member Café")
+  who = each("Bo", "", "A", "6", "line 6", "row:6", "lıne:6", "member Café")
   expect absent([who]) == "'{who}' isn't one of the members"
 }
 
