@@ -399,11 +399,56 @@ test "a minority with the number of votes doesn't displace the survivor" with sc
   with_tool(() => {
     expect run_command("--replay 'A, B'", input: file) == CommandResult {
       stdout: """
-        To displace the survivor: at least 3 votes
+        To displace the survivor: at least 3 votes, and more for than against
 
         A opens.
         B fails to displace A, 3 to 5.
         A wins.
+
+        """,
+    }
+  })
+}
+
+test "a number that a tie could reach is stated with more for than against" with scenarios {
+  file = "proposals: A, B\nmajority: 4 votes\n4 members: A > B\n4 members: B > A\n"
+  with_tool(() => {
+    expect run_command("--replay 'A, B'", input: file) == CommandResult {
+      stdout: """
+        To displace the survivor: at least 4 votes, and more for than against
+
+        A opens.
+        B fails to displace A, 4 to 4.
+        A wins.
+
+        """,
+    }
+  })
+}
+
+test "those who are absent count toward whether a number is half the members" with scenarios {
+  file = """
+    proposals: Old, New
+    majority: 2 votes
+    member Ann: New > Old
+    member Bo: New > Old
+    member Cy: Old > New
+    member Di: Old > New
+
+    """
+
+  with_tool(() => {
+    expect run_command("--absent Di --absences 1", input: file) == CommandResult {
+      stdout: """
+        Who can win could change with 1 absent.
+
+        Members: 4
+        Absent: Di
+        To displace the survivor: at least 2 votes, and more for than against
+        Can win now: New
+
+        Old could win without Ann
+          Old wins with: Old, New
 
         """,
     }
