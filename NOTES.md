@@ -1,11 +1,9 @@
 # Notes
 
 ## Open questions about the spec
-- **Should a number of votes that's half the members or fewer carry a tied or a lost vote?** With
-  `majority: 3 votes` and eight members, a challenger can have its three votes and lose 3 to 5, or
-  tie 4 to 4. Rule 5 forbids displacing the survivor then, so it stays. Such a file is accepted, and
-  its rule is still stated as just "at least 3 votes". Should that line add "and more for than
-  against", or should the file be refused, as a share of half or less is?
+- **Should a share of the votes cast say that it takes at least one vote?** If everyone abstains,
+  0 to 0 is "at least 2/3 of the votes cast" by arithmetic alone, which rule 13 could be read to
+  mean. Rule 5 keeps the survivor, and the line is printed with nothing added.
 
 ## Rules that must always hold
 1. A proposal's count is exactly the number of permitted agendas that it would win.
@@ -30,13 +28,15 @@
 11. A challenger with fewer votes than a stated number never displaces the survivor, whoever is
     absent. Abstentions and absences don't lower the number.
 12. A member has one ranking and one vote, under every spelling that counts as the same name.
+13. A challenger displaces the survivor exactly when it meets the rule as it's printed. If no votes
+    are cast, nobody has a share of them.
 
 ## Other rules that a user would notice
 - A majority that's a share is of the votes cast, unless the file says `of all members`.
 - Exactly half is no majority. A share that half or fewer could meet is refused, and a tied vote
   keeps the survivor.
 - A number of votes is written in digits alone, with a space after it, so `+5 votes`, `1,200 votes`
-  and `5votes` are refused. It's stated as `at least 1 vote` or `at least 1,200 votes`.
+  and `5votes` are refused. The number is stated as `at least 1 vote` or `at least 1,200 votes`.
 - A number of votes is refused at the majority's line if it's below 1, isn't whole, follows
   `more than`, has `of all members` or `of the votes cast` after it, or is more than the members,
   counting any who are absent. That last is only reported if the file has no other mistake.

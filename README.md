@@ -124,7 +124,8 @@ Any other difference makes two names. So `José` and `Jose` are two members, wit
 Abstentions and absences don't lower a number of votes. If too few are present to reach it, nothing
 is displaced, and whichever proposal opens the agenda wins. A challenger always needs more for than
 against too, so under `3 votes` it fails on 3 to 5, or 4 to 4. That only matters if the number is
-half the members or fewer.
+half the members or fewer, counting any who are absent, and then the rule is stated as `at least 3
+votes, and more for than against`.
 
 ## What's proved, and what's only tested
 

@@ -106,9 +106,12 @@ pub fn Majority.is_met(self, tally: Tally) -> Bool {
   }
 }
 
-pub fn Majority.describe(self) -> Text {
+// All that a challenger needs in a group of this many members, counting any who are absent.
+pub fn Majority.describe(self, members: Int) -> Text {
   match self {
     :share(share) => share.describe()
+    :votes(needed) if needed <= members / 2 =>
+      "at least {needed.with_noun("vote")}, and more for than against"
     :votes(needed) => "at least {needed.with_noun("vote")}"
   }
 }

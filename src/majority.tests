@@ -58,7 +58,15 @@ test "a tie or a minority keeps the survivor, even if it has the number of votes
 }
 
 test "a number of votes is stated in the singular, or with commas" {
-  expect Majority.votes(1).describe() == "at least 1 vote"
-  expect Majority.votes(5).describe() == "at least 5 votes"
-  expect Majority.votes(1200).describe() == "at least 1,200 votes"
+  expect Majority.votes(1).describe(1) == "at least 1 vote"
+  expect Majority.votes(5).describe(9) == "at least 5 votes"
+  expect Majority.votes(1200).describe(1500) == "at least 1,200 votes"
+}
+
+test "more for than against is stated too, if the number is half the members or fewer" {
+  expect Majority.votes(1).describe(2) == "at least 1 vote, and more for than against"
+  expect Majority.votes(5).describe(each(10, 11)) == "at least 5 votes, and more for than against"
+  most = Int.max_value()
+  expect Majority.votes(most / 2).describe(most).ends_with(" against")
+  expect Majority.votes(each(most / 2 + 1, most)).describe(most).ends_with(" votes")
 }

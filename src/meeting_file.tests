@@ -26,7 +26,7 @@ fn mistake_in(file: [u8]) -> Text {
 test "reads every kind of line" {
   meeting = read(every_kind_of_line)
   expect meeting.proposals == ["A", "B", "C"]
-  expect meeting.majority.describe() == "at least 2/3 of the votes cast"
+  expect meeting.majority.describe(meeting.members()) == "at least 2/3 of the votes cast"
   expect meeting.precedes[2][0] and not meeting.precedes[0][2]
   expect meeting.tally(0, 1) == Tally { in_favor: 1, against: 3, members: 4 }
   expect meeting.tally(1, 2) == Tally { in_favor: 0, against: 3, members: 4 }

@@ -93,7 +93,9 @@ fn Group.entered_rule(self) -> Text {
 
 pub fn Group.printed_rule(self) -> Text {
   needed = votes_needed(@rule, @members()) else return @rule.printed
-  @rule.printed.replace("N", if needed == 1 { "1 vote" } else { "{needed.with_commas()} votes" })
+  votes = if needed == 1 { "1 vote" } else { "{needed.with_commas()} votes" }
+  rest = if 2 * needed <= @members() { ", and more for than against" } else { "" }
+  @rule.printed.replace("N", votes) + rest
 }
 
 pub fn Group.file(self) -> Text {

@@ -43,11 +43,11 @@ test "an order that could be read in two ways is refused" {
 
 test "the ways to write a majority" {
   expect read_majority(" Simple ") == majority.simple
-  expect read_majority("simple of members").describe() == "more than 1/2 of all members"
-  expect read_majority("2/3").describe() == "at least 2/3 of the votes cast"
-  expect read_majority("at least 100% of votes cast").describe()
+  expect read_majority("simple of members").describe(9) == "more than 1/2 of all members"
+  expect read_majority("2/3").describe(9) == "at least 2/3 of the votes cast"
+  expect read_majority("at least 100% of votes cast").describe(9)
     == "at least 100% of the votes cast"
-  expect read_majority("more than 60% of all members").describe() == "more than 60% of all members"
+  expect read_majority("more than 60% of all members").describe(9) == "more than 60% of all members"
 }
 
 test "a majority that can't be read, or isn't one, is refused" {

@@ -22,7 +22,7 @@ fn minutes_of(meeting: Meeting, contest: Contest, agenda: [Int]) -> Text {
   names = meeting.proposals
   survivors = contest.replay(agenda)
   var minutes = meeting.absent_line()
-  minutes.add("To displace the survivor: {meeting.majority.describe()}\n\n")
+  minutes.add("To displace the survivor: {meeting.majority.describe(meeting.members())}\n\n")
   minutes.add("{names[agenda[0]]} opens.\n")
   for at in 1..agenda.size {
     (survivor, challenger) = (survivors[at - 1], agenda[at])

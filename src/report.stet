@@ -18,7 +18,7 @@ fn verdict(meeting: Meeting, outcome: Outcome) -> Text {
 pub fn ground_rules(meeting: Meeting) -> Text {
   var text = "Members: {meeting.members().with_commas()}\n"
   text.add(meeting.absent_line())
-  text.add("To displace the survivor: {meeting.majority.describe()}\n")
+  text.add("To displace the survivor: {meeting.majority.describe(meeting.members())}\n")
   for earlier, name in meeting.proposals {
     later = meeting.numbers().filter(proposal => meeting.precedes[earlier][proposal])
     if not later.is_empty() {
