@@ -44,3 +44,35 @@ expect_winners P0
 # They broadly agree.
 write_meeting simple 1000 'p + 7 * random()'
 expect_winners P0
+
+# One proposal displaces every rival, under each kind of majority, by the least that three absences
+# can't undo. The first $2 members put it first, the others put it last, and the rest is at random.
+expect_leader() {
+  write_meeting "$1" 1000 "(p != 7 ? random() : m < $2 ? -1 : 2)"
+  expect_winners P7
+}
+
+expect_leader simple 502
+expect_leader 2/3 668
+expect_leader 'more than 60% of all members' 604
+expect_leader 100% 1000
+expect_leader '700 votes' 703
+expect_leader '300 votes' 502
+
+# The same, with a required order and apologies.
+write_meeting simple 1000 '(p != 7 ? random() : m < 502 ? -1 : 2)'
+echo 'order: P7 before P3 before P9' >> in
+expect_winners P7 --absent M0 --absent M999
+
+# No proposal displaces every rival, but no vote could turn. Three factions make a circle, or else
+# the majority is out of everyone's reach.
+everyone=$(awk 'BEGIN { printf "P0"; for (p = 1; p < 15; p++) printf ", P%d", p }')
+for majority in simple 'simple of all members' '300 votes'; do
+  write_meeting "$majority" 1000 '(p + 5 * m) % 15 + 3 * random()'
+  expect_winners "$everyone"
+done
+
+for majority in 2/3 100% '60% of all members' '700 votes'; do
+  write_meeting "$majority" 1000 'int(10 * random())'
+  expect_winners "$everyone"
+done
