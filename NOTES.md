@@ -30,6 +30,8 @@
 12. A member has one ranking and one vote, under every spelling that counts as the same name.
 13. A challenger displaces the survivor exactly when it meets the rule as it's printed. If no votes
     are cast, nobody has a share of them.
+14. With up to 1,000 different rankings, `--absences N` takes under ten seconds whenever one proposal
+    displaces every rival whichever N stay away, and whenever no N absences could turn any vote.
 
 ## Other rules that a user would notice
 - A majority that's a share is of the votes cast, unless the file says `of all members`.

@@ -95,9 +95,10 @@ prints this in place of the report:
 Each entry lists the fewest further people who bring it about. A proposal that can't win now, and
 then could, gets a "could win" entry with an example agenda.
 
-The time grows with the number of different rankings to the power of N. Fifteen proposals with 30
-rankings and close votes take about a second for N of 2, and ten seconds for N of 3. With 60
-rankings, N of 3 takes over a minute.
+It answers at once if one proposal displaces every rival whichever N stay away, or if no N absences
+could turn any vote. Otherwise the time grows with the number of different rankings to the power of
+N. Fifteen proposals with 30 rankings and close votes take about a second for N of 2, and ten
+seconds for N of 3. With 60 rankings, N of 3 takes over a minute.
 
 ## The file
 

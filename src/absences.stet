@@ -2,13 +2,18 @@
 //
 // A group of people is a list of their ballots' numbers. Groups are tried in dictionary order, with
 // two shortcuts: of those who hold one ranking only the first few are tried, and who can win is
-// worked out just once for all the groups that leave every vote with the same result.
-import ./contest { Contest, Relation, can_win, max_proposals, no_pairs }
+// worked out just once for all the groups that leave every vote with the same result. No group is
+// tried if the margins alone show that none could matter.
+import arrays
+import ./contest {
+  Contest, Relation, agendas_permitted, can_win, displaces_every_rival, is_one_way, is_permitted,
+  max_proposals, no_pairs, strongest_always_wins,
+}
 import ./counting
-import ./majority { Tally }
+import ./majority { Tally, majority_leads, support_never_hurts }
 import ./meeting { Ballot, Meeting, Places, are_present, lacks_just, preferring, preferring_among }
 
-part proofs/absences
+part proofs/absences, proofs/settled
 
 // How many more people might stay away.
 pub type Limit = Int where 1 <= it <= 3, "expected 1, 2 or 3"
@@ -132,6 +137,34 @@ fn Roll.contest_without(self, group: [Int]) -> Contest {
   Contest { size, displaces, precedes: @meeting.precedes }
 }
 
+// Whether a vote has the same result even if all who stay away are on one side of it.
+fn Roll.is_safe(self, challenger: Int, survivor: Int) -> Bool {
+  proved require @is_right(), @largest >= 0
+  proved require 0 <= challenger < @meeting.proposals.size, 0 <= survivor < @meeting.proposals.size
+  claim if result { never_turns(@meeting, @largest, challenger, survivor) } by {
+    if result { margin_is_enough(self, challenger, survivor) }
+  }
+
+  (in_favor, against) = (@votes[challenger][survivor], @votes[survivor][challenger])
+  worst = Tally { in_favor: in_favor - min(in_favor, @largest), against, members: @members }
+  best = Tally { in_favor, against: against - min(against, @largest), members: @members }
+  @meeting.majority.is_met(worst) == @meeting.majority.is_met(best)
+}
+
+// Whether no vote could turn, or else one proposal displaces every rival whoever stays away.
+fn Roll.is_settled(self, contest: Contest) -> Bool {
+  proved require @is_right(), @largest >= 0, @meeting.has_contest_without([], contest)
+  claim if result {
+    no_vote_turns(@meeting, @largest) or has_safe_leader(@meeting, @largest, contest)
+  }
+
+  all = @meeting.numbers()
+  all.all(challenger => all.all(survivor => @is_safe(challenger, survivor)))
+    or all.any(leader => all.all(rival => {
+      rival == leader or contest.displaces[leader][rival] and @is_safe(leader, rival)
+    }))
+}
+
 // Whether any of a ballot's members would still be present without this group.
 fn Roll.has_one_left(self, group: [Int], person: Int) -> Bool {
   group.count(other => other == person) < @meeting.ballots[person].present()
@@ -218,12 +251,17 @@ pub fn search(meeting: Meeting, limit: Limit) -> Outlook {
 
   contest = meeting.contest()
   proof contest_decides(meeting, [], contest)
-  var known: Known = Map()
   var outlook = Outlook {
     winners: counting.possible_winners(contest),
     groups: List.filled(meeting.proposals.size, none),
   }
 
+  if roll.is_settled(contest) {
+    proof settled_is_covered(meeting, limit, roll.largest, contest, outlook)
+    return outlook
+  }
+
+  var known: Known = Map()
   explore(roll, [], edit known, edit outlook)
   prove every group: [Int] {
     if could_stay_away(meeting, limit, group) { outlook.covers(meeting, group) }

@@ -166,6 +166,26 @@ pub spec fn is_one_way(contest: Contest) -> Bool {
   }
 }
 
+pub spec fn displaces_every_rival(contest: Contest, proposal: Int) -> Bool {
+  contest.has(proposal)
+    and every rival in 0..contest.size { rival == proposal or contest.displaces[proposal][rival] }
+}
+
+// A proposal that displaces every rival wins every permitted agenda, and no other can win.
+pub proof fn strongest_always_wins(contest: Contest, strongest: Int, proposal: Int) {
+  require is_one_way(contest), displaces_every_rival(contest, strongest)
+  claim can_win(contest, proposal) == (proposal == strongest and agendas_permitted(contest) > 0)
+
+  prove every agenda: [Int] {
+    if is_permitted(contest, agenda) { survivor_of(contest, agenda) == strongest }
+  } by {
+    if is_permitted(contest, agenda) {
+      permitted_lists_each_once(contest, agenda)
+      strongest_survives(contest, strongest, agenda)
+    }
+  }
+}
+
 // The proposal that survives one vote.
 pub fn Contest.vote(self, survivor: Int, challenger: Int) -> Int {
   if @displaces[challenger][survivor] { challenger } else { survivor }

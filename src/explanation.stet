@@ -2,18 +2,11 @@
 import unicode
 import ./circles { Circle }
 import ./contest {
-  Contest, all_lists, are_the_winners, can_win, is_one_way, is_permitted, is_won_by,
-  permits_an_agenda, permitted_lists_each_once, survivor_of, winner_stays,
+  Contest, are_the_winners, displaces_every_rival, is_one_way, is_permitted, permits_an_agenda,
+  permitted_lists_each_once, strongest_always_wins, survivor_of, winner_stays,
 }
 import ./counting { Outcome }
 import ./meeting { Meeting }
-
-part proofs/explanation
-
-spec fn displaces_every_rival(contest: Contest, proposal: Int) -> Bool {
-  contest.has(proposal)
-    and every rival in 0..contest.size { rival == proposal or contest.displaces[proposal][rival] }
-}
 
 // One step of a circle.
 fn step(meeting: Meeting, contest: Contest, first: Int, second: Int) -> Text {
