@@ -32,6 +32,7 @@
     are cast, nobody has a share of them.
 14. With up to 1,000 different rankings, `--absences N` takes under ten seconds whenever one proposal
     displaces every rival whichever N stay away, and whenever no N absences could turn any vote.
+15. `--absences` takes about as long as it would if the absent members' lines weren't in the file.
 
 ## Other rules that a user would notice
 - A majority that's a share is of the votes cast, unless the file says `of all members`.

@@ -98,7 +98,8 @@ then could, gets a "could win" entry with an example agenda.
 It answers at once if one proposal displaces every rival whichever N stay away, or if no N absences
 could turn any vote. Otherwise the time grows with the number of different rankings to the power of
 N. Fifteen proposals with 30 rankings and close votes take about a second for N of 2, and ten
-seconds for N of 3. With 60 rankings, N of 3 takes over a minute.
+seconds for N of 3. With 60 rankings, N of 3 takes over a minute. Members who are given to
+`--absent` add next to nothing, wherever their lines stand.
 
 ## The file
 

@@ -75,8 +75,9 @@ type Roll {
   meeting: read Meeting,
   members: Int,
   votes: Votes,
-  alike: List<Int?>,  // For each ballot, the last one before it with the same ranking.
-  largest: Int,       // The size of the largest group.
+  // For each ballot, the last one before it with its ranking and someone present.
+  alike: List<Int?>,
+  largest: Int,  // The size of the largest group.
 }
 
 fn votes_of(meeting: Meeting) -> Votes {
@@ -100,7 +101,7 @@ fn link_alike(ballots: [Ballot]) -> List<Int?> {
     invariant every places, last in latest { 0 <= last < person and ballots[last].places == places }
 
     alike.push(latest.get(ballot.places))
-    latest[ballot.places] = person
+    if ballot.present() > 0 { latest[ballot.places] = person }
   }
 
   alike
@@ -208,9 +209,24 @@ fn try_group(roll: Roll, group: [Int], edit known: Known, edit outlook: Outlook)
   proof noting_covers(roll.meeting, roll.largest, before, outlook, group, winners)
 }
 
-// Tries this group, and then the larger ones that begin with it.
-fn explore(roll: Roll, group: [Int], edit known: Known, edit outlook: Outlook) {
+// The ballots that are held by someone who is present. The search never looks at the others.
+fn attended(ballots: [Ballot]) -> List<Int> {
+  claim has_all_present_from(ballots, result, 0)
+
+  var people = List<Int>()
+  for person, ballot in ballots {
+    invariant has_all_present_from(ballots[..person], people, 0)
+
+    if ballot.present() > 0 { people.push(person) }
+  }
+
+  people
+}
+
+// Tries this group, and then the larger ones that go on from it with some of `people`.
+fn explore(roll: Roll, group: [Int], people: [Int], edit known: Known, edit outlook: Outlook) {
   proved require roll.is_right(), could_stay_away(roll.meeting, roll.largest, group)
+  proved require has_all_present_from(roll.meeting.ballots, people, group.last() else 0)
   proved require is_known_right(roll.meeting, known), outlook.is_true_of(roll.meeting, roll.largest)
   claim is_known_right(roll.meeting, known) and outlook.is_true_of(roll.meeting, roll.largest)
   claim loses_nothing(roll.meeting, old outlook, outlook)
@@ -220,16 +236,18 @@ fn explore(roll: Roll, group: [Int], edit known: Known, edit outlook: Outlook) {
   proof nothing_comes_before(roll, outlook, group)
   if group.size >= roll.largest { return }
 
-  for person in (group.last() else 0)..roll.meeting.ballots.size {
+  proof absent_are_covered(roll, outlook, group, people, group.last() else 0)
+  for at, person in people {
     // Each group that goes on with someone earlier has been dealt with.
-    invariant covers_all_from(roll, outlook, group, person)
+    invariant covers_all_from(roll, outlook, group, first_of(roll, people[at..]))
 
     spec before = outlook
     if roll.is_worth_adding(group, person) {
-      explore(roll, group + [person], edit known, edit outlook)
+      explore(roll, group + [person], people[at..], edit known, edit outlook)
     }
 
     proof one_more_is_covered(roll, before, outlook, group, person)
+    proof absent_are_covered(roll, outlook, group, people[at + 1..], person + 1)
   }
 }
 
@@ -262,7 +280,7 @@ pub fn search(meeting: Meeting, limit: Limit) -> Outlook {
   }
 
   var known: Known = Map()
-  explore(roll, [], edit known, edit outlook)
+  explore(roll, [], attended(meeting.ballots), edit known, edit outlook)
   prove every group: [Int] {
     if could_stay_away(meeting, limit, group) { outlook.covers(meeting, group) }
   } by {

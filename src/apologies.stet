@@ -4,29 +4,35 @@ import ./meeting { Meeting }
 import ./phrases { folded, key_of }
 import ./problem { Problem }
 
-// Finds the ballot that "Ann" or "line:8" stands for. `named` has the ballot for each name's key.
-fn find_person(meeting: Meeting, named: Map<Text, Int>, who: Str) -> Int {
+// The ballot for each name's key, and for each line with a shared ranking.
+type Roster { by_name: Map<Text, Int> = Map(), by_line: Map<Int, Int> = Map() }
+
+// Finds the ballot that "Ann" or "line:8" stands for.
+fn find_person(roster: Roster, who: Str) -> Int {
   // A name in the file ends at the first colon, so none can be taken for a line.
   if who.cut(':') is (label, some(number)) and folded(label) == "line" {
     line = unicode.trim(number).parse_digits(10) else fail Problem.no_shared_ranking(who)
-    return meeting.ballots.find_where(ballot => ballot.line == line and ballot.name is none)
-      else fail Problem.no_shared_ranking(who)
+    return roster.by_line.get(line) else fail Problem.no_shared_ranking(who)
   }
 
-  named.get(key_of(who)) else fail Problem.unknown_member(who)
+  roster.by_name.get(key_of(who)) else fail Problem.unknown_member(who)
 }
 
 // Marks one member absent for each of `apologies`.
 pub fn record(edit meeting: Meeting, apologies: [Text]) {
   if apologies.is_empty() { return }
 
-  var named = Map<Text, Int>(), present = meeting.present()
+  var roster = Roster {}, present = meeting.present()
   for person, ballot in meeting.ballots {
-    if ballot.name is some(name) { named[key_of(name)] = person }
+    if ballot.name is some(name) {
+      roster.by_name[key_of(name)] = person
+    } else {
+      roster.by_line[ballot.line] = person
+    }
   }
 
   for who in apologies {
-    person = find_person(meeting, named, who)
+    person = find_person(roster, who)
     ballot = meeting.ballots[person]
     if ballot.present() == 0 {
       if ballot.name is not none { fail Problem.repeated_absence(who) }

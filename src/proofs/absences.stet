@@ -175,6 +175,26 @@ proof fn one_more_is_covered(
   claim covers_all_from(roll, after, start, person + 1)
 }
 
+// Whether `people` are ballots from `first` on, in order, and lack none that anyone present holds.
+spec fn has_all_present_from(ballots: [Ballot], people: [Int], first: Int) -> Bool {
+  first >= 0
+    and (every at in 0..people.size {
+      first <= people[at] < ballots.size and every earlier in 0..at { people[earlier] < people[at] }
+    })
+    and every person in first..ballots.size {
+      ballots[person].absent == ballots[person].members or people.has(person)
+    }
+}
+
+spec fn first_of(roll: Roll, people: [Int]) -> Int { people.first() else roll.meeting.ballots.size }
+
+// No group goes on with someone who is absent already.
+proof fn absent_are_covered(roll: Roll, outlook: Outlook, start: [Int], people: [Int], next: Int) {
+  require covers_all_from(roll, outlook, start, next)
+  require has_all_present_from(roll.meeting.ballots, people, next)
+  claim covers_all_from(roll, outlook, start, first_of(roll, people))
+}
+
 spec fn vote_alike(ballots: [Ballot], one: [Int], other: [Int]) -> Bool {
   one.size == other.size and every better in 0..max_proposals {
     every worse in 0..max_proposals {
