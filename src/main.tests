@@ -517,3 +517,31 @@ test "members and proposals are found under other spellings, and printed as ente
     }
   })
 }
+
+test "a share with spaces in it is stated without them" with scenarios {
+  fraction = "majority: more than 2 / 3 of all members\n4 members: B > A\n2 members: A = B\n"
+  percentage = "majority: 60 %\n3 members: B > A\n2 members: A > B\n"
+  with_tool(() => {
+    expect run_command("--replay 'A, B'", input: "proposals: A, B\n{fraction}") == CommandResult {
+      stdout: """
+        To displace the survivor: more than 2/3 of all members
+
+        A opens.
+        B fails to displace A, 4 to 0.
+        A wins.
+
+        """,
+    }
+
+    expect run_command("--replay 'A, B'", input: "proposals: A, B\n{percentage}") == CommandResult {
+      stdout: """
+        To displace the survivor: at least 60% of the votes cast
+
+        A opens.
+        B displaces A, 3 to 2.
+        B wins.
+
+        """,
+    }
+  })
+}

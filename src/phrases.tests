@@ -58,6 +58,18 @@ test "a majority that can't be read, or isn't one, is refused" {
   ) fails :not_a_majority
 }
 
+test "a share may have spaces round its slash, or before its percent sign" {
+  (bound, base) = (each("", "at least ", "more than "), each("", " of all members"))
+  (left, right) = (each("", " ", " \t\u{a0}"), each("", " "))
+  expect read_majority("{bound}2{left}/{right}3{base}") == read_majority("{bound}2/3{base}")
+  expect read_majority("{bound}60{left}%{base}") == read_majority("{bound}60%{base}")
+}
+
+test "a space doesn't join the digits of a share, or stand for a part of it" {
+  unreadable = each("6 0%", "6 0 %", "1 2/13", "9/1 0", "2 3", "2 /", "/ 3", " %", "2 / 3 %")
+  expect read_majority(unreadable) fails :bad_majority
+}
+
 test "the ways to write a number of votes" {
   five = each("5 votes", "5 vote", "at least 5 votes", " At \t Least\u{a0}5  VOTES ", "05 votes")
   expect read_majority(five) == :votes(5)
