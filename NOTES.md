@@ -59,6 +59,8 @@
 - There has to be at least one ranking.
 - A vote in which everyone abstains keeps the survivor.
 - A percentage is a whole number. Two thirds is written `2/3`.
+- A share may have spaces on either side of its slash or before its percent sign, and is stated
+  without them. A space inside a number, as in `6 0%`, is refused.
 - Required orders that contradict each other are refused, so at least one agenda is permitted.
 - `order: A before B, C before D` is refused, since it could be one chain or two rules.
 - A line with a control character other than a tab is refused, even if it's a comment. So is one

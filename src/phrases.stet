@@ -166,11 +166,11 @@ pub fn Proposals.read_order(self, text: Str) -> List<(Int, Int)> {
   pairs
 }
 
-// Reads "2/3" or "60%".
+// Reads "2/3" or "60%", with or without spaces beside the sign.
 fn read_share(text: Str) -> (Int, Int)? {
-  if text.strip_suffix("%") is some(percent) { return (try percent.to_int(), 100) }
+  if text.strip_suffix("%") is some(percent) { return (try percent.trim().to_int(), 100) }
   (numerator, denominator) = text.cut('/')
-  (try numerator.to_int(), try (try denominator).to_int())
+  (try numerator.trim().to_int(), try (try denominator).trim().to_int())
 }
 
 // Reads the "5" or "at least 5" that comes before "votes".
