@@ -10,7 +10,7 @@ import ./contest {
   max_proposals, no_pairs, strongest_always_wins,
 }
 import ./counting
-import ./majority { Tally, majority_leads, support_never_hurts }
+import ./majority { Tally, support_never_hurts }
 import ./meeting { Ballot, Meeting, Places, are_present, lacks_just, preferring, preferring_among }
 
 part proofs/absences, proofs/settled
@@ -215,8 +215,6 @@ fn attended(ballots: [Ballot]) -> List<Int> {
 
   var people = List<Int>()
   for person, ballot in ballots {
-    invariant has_all_present_from(ballots[..person], people, 0)
-
     if ballot.present() > 0 { people.push(person) }
   }
 
@@ -236,7 +234,6 @@ fn explore(roll: Roll, group: [Int], people: [Int], edit known: Known, edit outl
   proof nothing_comes_before(roll, outlook, group)
   if group.size >= roll.largest { return }
 
-  proof absent_are_covered(roll, outlook, group, people, group.last() else 0)
   for at, person in people {
     // Each group that goes on with someone earlier has been dealt with.
     invariant covers_all_from(roll, outlook, group, first_of(roll, people[at..]))

@@ -90,11 +90,6 @@ pub proof fn support_never_hurts(
   claim if rule.is_reached(in_favor, against, members) { rule.is_reached(more, fewer, members) }
 }
 
-pub proof fn majority_leads(rule: Majority, in_favor: Int, against: Int, members: Int) {
-  require in_favor + against <= members
-  claim if rule.is_reached(in_favor, against, members) { in_favor > against }
-}
-
 // Whether it asks for no more votes than there are members.
 pub spec fn Majority.is_within_reach(self, members: Int) -> Bool {
   if self is :votes(needed) { needed <= members } else { true }

@@ -39,7 +39,6 @@ proof fn group_is_within_side(ballots: [Ballot], group: [Int], better: Int, wors
   if ballots.size > 0 {
     last = ballots.size - 1
     rest = group.filter(person => person != last)
-    prove are_present(ballots[..last], rest)
     group_is_within_side(ballots[..last], rest, better, worse)
     prove preferring_among(ballots, group, better, worse)
       == preferring_among(ballots[..last], rest, better, worse)
@@ -78,6 +77,8 @@ proof fn margin_is_enough(roll: Roll, challenger: Int, survivor: Int) {
       group_is_within_side(ballots, group, survivor, challenger)
       yes = in_favor - preferring_among(ballots, group, challenger, survivor)
       no = against - preferring_among(ballots, group, survivor, challenger)
+
+      // If the worst carries then so does this, and if this carries then so does the best.
       support_never_hurts(rule, least_for, against, yes, no, roll.members)
       support_never_hurts(rule, yes, no, in_favor, least_against, roll.members)
     }
@@ -106,12 +107,9 @@ proof fn only_one_displaces(meeting: Meeting, group: [Int], one: Int, other: Int
   ballots = meeting.ballots
   members = ballots.sum(ballot => ballot.members)
   prove preferring(ballots, one, other) + preferring(ballots, other, one) <= members
-  yes = preferring(ballots, one, other) - preferring_among(ballots, group, one, other)
-  no = preferring(ballots, other, one) - preferring_among(ballots, group, other, one)
-  majority_leads(meeting.majority, yes, no, members)
-  majority_leads(meeting.majority, no, yes, members)
 }
 
+// A safe leader is the only winner with or without the group. Otherwise the contest is the same.
 proof fn settled_never_changes(
   meeting: Meeting,
   limit: Int,
@@ -143,7 +141,6 @@ proof fn settled_never_changes(
     prove every agenda: [Int] { is_permitted(contest, agenda) == is_permitted(after, agenda) }
     prove agendas_permitted(contest) == agendas_permitted(after)
   } else {
-    prove meeting.has_contest_without(group, contest)
     contest_decides(meeting, group, contest)
   }
 }
