@@ -181,7 +181,8 @@ The proofs start from the rankings, majority, orders and absences as they were r
 results before they're put into words. These are only tested:
 
 - **Reading the file, who is absent and a replay's names,** including that a mistake is refused with
-  its reason, and that a correct file is accepted.
+  its reason, and that a correct file is accepted. Which spellings are one name, and so that nobody
+  has two votes, is tried on names drawn from Latin, Turkish, Greek and Cyrillic letters.
 - **Everything that's printed,** and the code that hands each result on to be printed. The report and
   the replay are compared with a model that holds every permitted meeting vote by vote. That covers
   the verdict, the ground rules, the counts, shares and order of the rows, the examples, each step of
@@ -189,12 +190,16 @@ results before they're put into words. These are only tested:
   seven to fifteen, orders that leave under 2,000 agendas. Every order of up to five proposals is
   replayed. Fifteen with no required order are tried on rankings whose answer is known by symmetry,
   in a test and through the built program. The model has six shares and three numbers of votes, of
-  which one is small enough for a minority to reach.
+  which one is small enough for a minority to reach. Under each of those, the rule is also read
+  back from the printed words, and compared with the result of every vote of up to four a side.
 - **What's printed when members are absent.** The report and the replay are compared with the same
   model, with up to three absent. `--absences` is compared with trying every absence, for up to four
   proposals. That covers which of the smallest groups is chosen, and that an entry's example is the
   report's. Entries are also checked against the report and a replay, for up to eight proposals, and
-  for fifteen through the built program, which has ten seconds for 30 rankings and N of 2.
+  for fifteen through the built program.
+- **How long `--absences` takes.** The built program has ten seconds for 30 rankings and N of 2. It
+  has the same for N of 3 on 1,000 members whose result is beyond doubt, and on close votes with
+  20,000 apologies.
 - **Which example and which circles are chosen:** that the example is the first in dictionary order,
   that the search for a way round a circle finds a shortest one, and that the circles link all the
   winners to each other with none that adds nothing.

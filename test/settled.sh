@@ -32,7 +32,7 @@ write_meeting() {
 expect_winners() {
   winners=$1
   shift
-  (ulimit -t 10; "$PROGRAM" in --absences 3 "$@" > out) || { echo "failed: $(head -n 3 in)"; exit 1; }
+  (ulimit -t 10; "$PROGRAM" in --absences 3 "$@" > out) || { head -n 3 in; exit 1; }
   grep -qxF 'Who can win is the same with up to 3 absent.' out
   grep -qxF "Can win now: $winners" out
 }
