@@ -4,7 +4,6 @@
 // two shortcuts: of those who hold one ranking only the first few are tried, and who can win is
 // worked out just once for all the groups that leave every vote with the same result. No group is
 // tried if the margins alone show that none could matter.
-import arrays
 import ./contest {
   Contest, Relation, agendas_permitted, can_win, displaces_every_rival, is_one_way, is_permitted,
   max_proposals, no_pairs, strongest_always_wins,

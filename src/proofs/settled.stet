@@ -85,18 +85,31 @@ proof fn margin_is_enough(roll: Roll, challenger: Int, survivor: Int) {
   }
 }
 
+// The results without a group, of the first `count` votes in the grid. The rest are blank.
+spec fn results_without(meeting: Meeting, group: [Int], count: Int) -> Relation {
+  claim every challenger in 0..max_proposals {
+    every survivor in 0..max_proposals {
+      result[challenger][survivor]
+        == (challenger * max_proposals + survivor < count
+          and meeting.displaces_without(group, challenger, survivor))
+    }
+  }
+
+  if count <= 0 { return no_pairs }
+  var results = results_without(meeting, group, count - 1)
+  (row, column) = ((count - 1) / max_proposals, (count - 1) % max_proposals)
+  if row < max_proposals {
+    results[row][column] = meeting.displaces_without(group, row, column)
+  }
+
+  results
+}
+
 spec fn contest_left_by(meeting: Meeting, group: [Int]) -> Contest {
   claim meeting.has_contest_without(group, result)
 
-  Contest {
-    size: meeting.proposals.size,
-    displaces: arrays.filled_by(
-      challenger => arrays.filled_by(
-        survivor => meeting.displaces_without(group, challenger, survivor)
-      )
-    ),
-    precedes: meeting.precedes,
-  }
+  displaces = results_without(meeting, group, max_proposals * max_proposals)
+  Contest { size: meeting.proposals.size, displaces, precedes: meeting.precedes }
 }
 
 proof fn only_one_displaces(meeting: Meeting, group: [Int], one: Int, other: Int) {
