@@ -30,8 +30,8 @@
 12. A member has one ranking and one vote, under every spelling that counts as the same name.
 13. A challenger displaces the survivor exactly when it meets the rule as it's printed. If no votes
     are cast, nobody has a share of them.
-14. With up to 1,000 different rankings, `--absences N` takes under ten seconds whenever one proposal
-    displaces every rival whichever N stay away, and whenever no N absences could turn any vote.
+14. With up to 1,000 different rankings, `--absences N` takes under ten seconds if one proposal
+    displaces every rival whichever N stay away, or if no N absences could turn any vote.
 15. `--absences` takes about as long as it would if the absent members' lines weren't in the file.
 
 ## Other rules that a user would notice
