@@ -8,11 +8,12 @@ import ./contest {
   can_knock_out, can_win, ends_in_knockout, is_in_order, is_permitted, is_won_by, keeps_order,
   max_proposals, may_follow, no_pairs, permits_an_agenda, permitted_keeps_order, survivor_of,
 }
+import ./proposal_set {
+  ProposalSet, contains, including, including_sets_one_bit, overlap_is_shared, without,
+  without_clears_one_bit,
+}
 
 part knockouts, possible_winners, proofs/counting, proofs/knockouts, proofs/possible_winners
-
-// A set of proposals, with a bit for each.
-type Waiting = Int where 0 <= it < 1 << max_proposals
 
 // For each survivor, the number of ways to finish the meeting so that a chosen proposal wins.
 type Row = [Int; max_proposals]
@@ -24,22 +25,16 @@ pub data Outcome {
   winners: List<Int>,          // The proposals that win any.
 }
 
-fn everyone(contest: Contest) -> Waiting { (1 << contest.size) - 1 }
-
-fn is_waiting(waiting: Waiting, proposal: Int) -> Bool {
-  0 <= proposal < max_proposals and (waiting >> proposal) & 1 == 1
-}
-
-fn without(waiting: Waiting, proposal: Int) -> Waiting { waiting & ~(1 << proposal) }
+fn everyone(contest: Contest) -> ProposalSet { (1 << contest.size) - 1 }
 
 // Whether a proposal can be taken next.
-fn is_ready(contest: Contest, waiting: Waiting, proposal: Int) -> Bool {
+fn is_ready(contest: Contest, waiting: ProposalSet, proposal: Int) -> Bool {
   proved require contest.has(proposal)
   claim result == can_take(contest, waiting, proposal)
 
-  if not is_waiting(waiting, proposal) { return false }
+  if not contains(waiting, proposal) { return false }
   for other in 0..contest.size {
-    if contest.precedes[other][proposal] and is_waiting(waiting, other) { return false }
+    if contest.precedes[other][proposal] and contains(waiting, other) { return false }
   }
 
   true
@@ -164,7 +159,7 @@ fn first_opener(contest: Contest, ways: [Row]) -> Int {
   panic("a winning agenda opens with some proposal")
 }
 
-fn first_challenger(contest: Contest, ways: [Row], waiting: Waiting, survivor: Int) -> Int {
+fn first_challenger(contest: Contest, ways: [Row], waiting: ProposalSet, survivor: Int) -> Int {
   proved require waiting < ways.size and contest.has(survivor)
   proved require any next in 0..contest.size {
     can_take(contest, waiting, next)

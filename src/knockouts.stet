@@ -7,7 +7,7 @@ type Survivors = [Bool; max_proposals]
 // Holds the votes between a challenger and each proposal that can have survived until then.
 fn bring_up(
   contest: Contest,
-  waiting: Waiting,
+  waiting: ProposalSet,
   challenger: Int,
   edit survivors: [Survivors],
   edit knockouts: Relation,
@@ -20,7 +20,7 @@ fn bring_up(
   claim only_adds(contest, old survivors, old knockouts, survivors, knockouts, waiting)
   claim has_votes_of(contest, survivors, knockouts, waiting, challenger, contest.size)
 
-  proof taking_clears_one_bit(waiting, challenger)
+  proof without_clears_one_bit(waiting, challenger)
   for survivor in 0..contest.size {
     if not survivors[waiting][survivor] { continue }
     victor = contest.vote(survivor, challenger)

@@ -4,13 +4,8 @@
 // possible survivors at once.
 part of counting
 
-// A set of proposals, with a bit for each, as in `Waiting`.
-type Bits = Waiting
-
 // A challenger's part of the contest.
-type Rivals { displaced: Bits, earlier: Bits }
-
-fn including(bits: Bits, proposal: Int) -> Bits { bits | (1 << proposal) }
+type Rivals { displaced: ProposalSet, earlier: ProposalSet }
 
 fn rivals_of(contest: Contest, challenger: Int) -> Rivals {
   proved require contest.has(challenger)
@@ -29,13 +24,13 @@ fn rivals_of(contest: Contest, challenger: Int) -> Rivals {
 }
 
 // Those that can be left after a challenger, which displaces `displaced`, meets any of `survivors`.
-fn after_vote(survivors: Bits, challenger: Int, displaced: Bits) -> Bits {
+fn after_vote(survivors: ProposalSet, challenger: Int, displaced: ProposalSet) -> ProposalSet {
   holding = survivors & ~displaced
   if survivors & displaced == 0 { holding } else { including(holding, challenger) }
 }
 
 // Holds the votes of each challenger that can come up while just these are waiting.
-fn follow(contest: Contest, rivals: [Rivals], waiting: Waiting, edit survivors: [Bits]) {
+fn follow(contest: Contest, rivals: [Rivals], waiting: ProposalSet, edit survivors: [ProposalSet]) {
   proved require are_all_rivals(contest, rivals), waiting <= everyone(contest)
   proved require can_all_survive(contest, survivors)
   claim never panics
@@ -50,10 +45,10 @@ fn follow(contest: Contest, rivals: [Rivals], waiting: Waiting, edit survivors: 
     invariant every done in 0..challenger { is_followed(contest, survivors, waiting, done) }
 
     proof overlap_is_shared(waiting, its.earlier)
-    if not is_waiting(waiting, challenger) or waiting & its.earlier != 0 { continue }
+    if not contains(waiting, challenger) or waiting & its.earlier != 0 { continue }
     rest = without(waiting, challenger)
     after = after_vote(before, challenger, its.displaced)
-    proof taking_clears_one_bit(waiting, challenger)
+    proof without_clears_one_bit(waiting, challenger)
     proof votes_are_held_together(contest, waiting, before, challenger, its)
     survivors[rest] |= after
   }
@@ -69,7 +64,7 @@ pub fn possible_winners(contest: Contest) -> List<Int> {
   rivals = List.filled_by(contest.size, challenger => rivals_of(contest, challenger))
 
   // For each set of waiting proposals, those that can have survived until then.
-  var survivors = List<Bits>.filled(all + 1, 0)
+  var survivors = List<ProposalSet>.filled(all + 1, 0)
   for first in 0..contest.size {
     invariant can_all_survive(contest, survivors) and has_opening_bits(contest, survivors, first)
 
@@ -91,5 +86,5 @@ pub fn possible_winners(contest: Contest) -> List<Int> {
   proof last_survivors_are_the_winners(contest, survivors)
   List
     .filled_by(contest.size, proposal => proposal)
-    .filter(proposal => is_waiting(survivors[0], proposal))
+    .filter(proposal => contains(survivors[0], proposal))
 }

@@ -1,14 +1,14 @@
 // Why the table of states gives the same counts as trying every agenda.
 part of counting
 
-spec fn can_take(contest: Contest, waiting: Waiting, proposal: Int) -> Bool {
-  contest.has(proposal) and is_waiting(waiting, proposal) and every other in 0..contest.size {
-    not (contest.precedes[other][proposal] and is_waiting(waiting, other))
+spec fn can_take(contest: Contest, waiting: ProposalSet, proposal: Int) -> Bool {
+  contest.has(proposal) and contains(waiting, proposal) and every other in 0..contest.size {
+    not (contest.precedes[other][proposal] and contains(waiting, other))
   }
 }
 
 // What the table holds: the ways to go on from a state so that `goal` wins.
-spec fn finishes(contest: Contest, waiting: Waiting, survivor: Int, goal: Int) -> Int {
+spec fn finishes(contest: Contest, waiting: ProposalSet, survivor: Int, goal: Int) -> Int {
   decreases (waiting, max_proposals + 1)
 
   if waiting == 0 { return Int(survivor == goal) }
@@ -18,7 +18,7 @@ spec fn finishes(contest: Contest, waiting: Waiting, survivor: Int, goal: Int) -
 // Those whose next challenger has a number below `limit`.
 spec fn finishes_below(
   contest: Contest,
-  waiting: Waiting,
+  waiting: ProposalSet,
   survivor: Int,
   goal: Int,
   limit: Int,
@@ -75,33 +75,21 @@ proof fn wins_split_by_next(contest: Contest, start: [Int], goal: Int) {
 }
 
 // `start` breaks no rule, and `waiting` has just the proposals that aren't in it.
-spec fn leaves(contest: Contest, start: [Int], waiting: Waiting) -> Bool {
+spec fn leaves(contest: Contest, start: [Int], waiting: ProposalSet) -> Bool {
   is_in_order(contest, start)
     and waiting <= everyone(contest)
     and start.size + waiting.count_ones() == contest.size
-    and every proposal in 0..contest.size {
-      is_waiting(waiting, proposal) == not start.has(proposal)
-    }
+    and every proposal in 0..contest.size { contains(waiting, proposal) == not start.has(proposal) }
 }
 
 proof fn everyone_waits_at_first(contest: Contest) { claim leaves(contest, [], everyone(contest)) }
-
-proof fn taking_clears_one_bit(waiting: Waiting, proposal: Int) {
-  require is_waiting(waiting, proposal)
-  claim without(waiting, proposal) < waiting
-  claim without(waiting, proposal).count_ones() == waiting.count_ones() - 1
-  claim every other in 0..max_proposals {
-    is_waiting(without(waiting, proposal), other)
-      == (is_waiting(waiting, other) and other != proposal)
-  }
-}
 
 proof fn one_more_in_order(contest: Contest, start: [Int], next: Int) {
   claim is_in_order(contest, start + [next])
     == (is_in_order(contest, start) and may_follow(contest, start, next))
 }
 
-proof fn take_next(contest: Contest, start: [Int], waiting: Waiting, next: Int) {
+proof fn take_next(contest: Contest, start: [Int], waiting: ProposalSet, next: Int) {
   require leaves(contest, start, waiting)
   claim is_in_order(contest, start + [next]) == can_take(contest, waiting, next)
   claim if can_take(contest, waiting, next) {
@@ -109,7 +97,7 @@ proof fn take_next(contest: Contest, start: [Int], waiting: Waiting, next: Int) 
   }
 
   one_more_in_order(contest, start, next)
-  if can_take(contest, waiting, next) { taking_clears_one_bit(waiting, next) }
+  if can_take(contest, waiting, next) { without_clears_one_bit(waiting, next) }
 }
 
 // A start that breaks a rule leads to no permitted agenda.
@@ -119,7 +107,7 @@ proof fn broken_start_wins_nothing(contest: Contest, start: [Int], goal: Int) {
 }
 
 // The heart of it: all that matters about a start is who is waiting and who has survived.
-proof fn state_counts_agendas(contest: Contest, start: [Int], waiting: Waiting, goal: Int) {
+proof fn state_counts_agendas(contest: Contest, start: [Int], waiting: ProposalSet, goal: Int) {
   require start.size > 0, leaves(contest, start, waiting), contest.has(survivor_of(contest, start))
   decreases (waiting, max_proposals + 1)
   claim finishes(contest, waiting, survivor_of(contest, start), goal)
@@ -134,7 +122,7 @@ proof fn state_counts_agendas(contest: Contest, start: [Int], waiting: Waiting, 
 proof fn state_counts_agendas_below(
   contest: Contest,
   start: [Int],
-  waiting: Waiting,
+  waiting: ProposalSet,
   goal: Int,
   limit: Int,
 ) {
@@ -149,7 +137,7 @@ proof fn state_counts_agendas_below(
     state_counts_agendas_below(contest, start, waiting, goal, next)
     take_next(contest, start, waiting, next)
     if can_take(contest, waiting, next) {
-      taking_clears_one_bit(waiting, next)
+      without_clears_one_bit(waiting, next)
       state_counts_agendas(contest, start + [next], without(waiting, next), goal)
     } else {
       broken_start_wins_nothing(contest, start + [next], goal)
@@ -272,7 +260,7 @@ proof fn some_opening_wins(contest: Contest, goal: Int) {
 
 proof fn some_challenger_goes_on(
   contest: Contest,
-  waiting: Waiting,
+  waiting: ProposalSet,
   survivor: Int,
   goal: Int,
   limit: Int,
@@ -293,7 +281,7 @@ spec fn most_ways(steps: Int) -> Int {
   if steps <= 0 { 1 } else { max_proposals * most_ways(steps - 1) }
 }
 
-proof fn finishes_are_few(contest: Contest, waiting: Waiting, survivor: Int, goal: Int) {
+proof fn finishes_are_few(contest: Contest, waiting: ProposalSet, survivor: Int, goal: Int) {
   decreases (waiting, max_proposals + 1)
   claim 0 <= finishes(contest, waiting, survivor, goal) <= most_ways(waiting.count_ones())
 
@@ -304,7 +292,7 @@ proof fn finishes_are_few(contest: Contest, waiting: Waiting, survivor: Int, goa
 
 proof fn finishes_below_are_few(
   contest: Contest,
-  waiting: Waiting,
+  waiting: ProposalSet,
   survivor: Int,
   goal: Int,
   limit: Int,
@@ -319,13 +307,13 @@ proof fn finishes_below_are_few(
     next = limit - 1
     finishes_below_are_few(contest, waiting, survivor, goal, next)
     if can_take(contest, waiting, next) {
-      taking_clears_one_bit(waiting, next)
+      without_clears_one_bit(waiting, next)
       finishes_are_few(contest, without(waiting, next), contest.vote(survivor, next), goal)
     }
   }
 }
 
-proof fn row_fits(contest: Contest, waiting: Waiting, survivor: Int, goal: Int, limit: Int) {
+proof fn row_fits(contest: Contest, waiting: ProposalSet, survivor: Int, goal: Int, limit: Int) {
   require 0 <= limit <= contest.size
   claim 0 <= finishes_below(contest, waiting, survivor, goal, limit) <= Int.max_value()
 

@@ -1,7 +1,7 @@
 // Why following the states finds every vote that a permitted agenda holds, and no other.
 part of counting
 
-spec fn can_survive(contest: Contest, waiting: Waiting, survivor: Int) -> Bool {
+spec fn can_survive(contest: Contest, waiting: ProposalSet, survivor: Int) -> Bool {
   opaque
 
   any start: [Int] {
@@ -61,7 +61,7 @@ spec fn has_votes_of(
   contest: Contest,
   survivors: [Survivors],
   knockouts: Relation,
-  waiting: Waiting,
+  waiting: ProposalSet,
   challenger: Int,
   limit: Int,
 ) -> Bool {
@@ -127,11 +127,11 @@ proof fn start_is_held(contest: Contest, start: [Int], known: [Int], victor: Int
   pigeonhole(known, proposal => proposal, agenda)
 }
 
-spec fn is_vote_possible(contest: Contest, waiting: Waiting, victor: Int, loser: Int) -> Bool {
+spec fn is_vote_possible(contest: Contest, waiting: ProposalSet, victor: Int, loser: Int) -> Bool {
   can_survive(contest, waiting, victor) and can_knock_out(contest, victor, loser)
 }
 
-proof fn vote_is_possible(contest: Contest, waiting: Waiting, survivor: Int, challenger: Int) {
+proof fn vote_is_possible(contest: Contest, waiting: ProposalSet, survivor: Int, challenger: Int) {
   require permits_an_agenda(contest.size, contest.precedes), contest.has(survivor)
   require can_survive(contest, waiting, survivor), can_take(contest, waiting, challenger)
 
@@ -160,7 +160,7 @@ proof fn vote_is_possible(contest: Contest, waiting: Waiting, survivor: Int, cha
   }
 }
 
-spec fn waiting_after(contest: Contest, start: [Int]) -> Waiting {
+spec fn waiting_after(contest: Contest, start: [Int]) -> ProposalSet {
   last = start.last() else return everyone(contest)
   before = waiting_after(contest, start[..start.size - 1])
   if contest.has(last) { without(before, last) } else { before }

@@ -1,24 +1,11 @@
 // Why following sets of survivors finds each proposal that can win, and no other.
 part of counting
 
-proof fn including_sets_one_bit(bits: Bits, proposal: Int) {
-  require 0 <= proposal < max_proposals
-  claim every other in 0..max_proposals {
-    is_waiting(including(bits, proposal), other) == (is_waiting(bits, other) or other == proposal)
-  }
-}
-
-proof fn overlap_is_shared(one: Bits, other: Bits) {
-  claim (one & other != 0) == any proposal in 0..max_proposals {
-    is_waiting(one, proposal) and is_waiting(other, proposal)
-  }
-}
-
-proof fn bits_after_vote(survivors: Bits, challenger: Int, displaced: Bits) {
+proof fn bits_after_vote(survivors: ProposalSet, challenger: Int, displaced: ProposalSet) {
   require 0 <= challenger < max_proposals
   claim every proposal in 0..max_proposals {
-    is_waiting(after_vote(survivors, challenger, displaced), proposal)
-      == (is_waiting(survivors, proposal) and not is_waiting(displaced, proposal)
+    contains(after_vote(survivors, challenger, displaced), proposal)
+      == (contains(survivors, proposal) and not contains(displaced, proposal)
         or proposal == challenger and survivors & displaced != 0)
   }
 }
@@ -26,9 +13,8 @@ proof fn bits_after_vote(survivors: Bits, challenger: Int, displaced: Bits) {
 // Whether these are a challenger's rivals among the proposals below `limit`.
 spec fn are_rivals_of(contest: Contest, challenger: Int, rivals: Rivals, limit: Int) -> Bool {
   contest.has(challenger) and every other in 0..max_proposals {
-    is_waiting(rivals.displaced, other) == (other < limit and contest.displaces[challenger][other])
-      and is_waiting(rivals.earlier, other)
-        == (other < limit and contest.precedes[other][challenger])
+    contains(rivals.displaced, other) == (other < limit and contest.displaces[challenger][other])
+      and contains(rivals.earlier, other) == (other < limit and contest.precedes[other][challenger])
   }
 }
 
@@ -38,49 +24,54 @@ spec fn are_all_rivals(contest: Contest, rivals: [Rivals]) -> Bool {
   }
 }
 
-spec fn can_each_survive(contest: Contest, waiting: Waiting, bits: Bits) -> Bool {
+spec fn can_each_survive(contest: Contest, waiting: ProposalSet, bits: ProposalSet) -> Bool {
   every survivor in 0..max_proposals {
-    if is_waiting(bits, survivor) {
+    if contains(bits, survivor) {
       contest.has(survivor) and can_survive(contest, waiting, survivor)
     }
   }
 }
 
 // Whether all that has been found so far can really happen.
-spec fn can_all_survive(contest: Contest, survivors: [Bits]) -> Bool {
+spec fn can_all_survive(contest: Contest, survivors: [ProposalSet]) -> Bool {
   survivors.size == everyone(contest) + 1 and every waiting in 0..survivors.size {
     can_each_survive(contest, waiting, survivors[waiting])
   }
 }
 
 // Whether nothing that was found is lost, and only the sets below `limit` have changed.
-spec fn only_adds_bits(had: [Bits], survivors: [Bits], limit: Int) -> Bool {
+spec fn only_adds_bits(had: [ProposalSet], survivors: [ProposalSet], limit: Int) -> Bool {
   survivors.size == had.size and every waiting in 0..had.size {
     (waiting < limit or survivors[waiting] == had[waiting]) and every survivor in 0..max_proposals {
-      if is_waiting(had[waiting], survivor) { is_waiting(survivors[waiting], survivor) }
+      if contains(had[waiting], survivor) { contains(survivors[waiting], survivor) }
     }
   }
 }
 
-spec fn has_opening_bits(contest: Contest, survivors: [Bits], limit: Int) -> Bool {
+spec fn has_opening_bits(contest: Contest, survivors: [ProposalSet], limit: Int) -> Bool {
   survivors.size == everyone(contest) + 1 and every first in 0..limit {
     if can_take(contest, everyone(contest), first) {
-      is_waiting(survivors[without(everyone(contest), first)], first)
+      contains(survivors[without(everyone(contest), first)], first)
     }
   }
 }
 
 // Whether `after` has the victor of each vote between a challenger and one of `before`.
-spec fn has_victors(contest: Contest, before: Bits, challenger: Int, after: Bits) -> Bool {
+spec fn has_victors(
+  contest: Contest,
+  before: ProposalSet,
+  challenger: Int,
+  after: ProposalSet,
+) -> Bool {
   contest.has(challenger) and every survivor in 0..contest.size {
-    if is_waiting(before, survivor) { is_waiting(after, contest.vote(survivor, challenger)) }
+    if contains(before, survivor) { contains(after, contest.vote(survivor, challenger)) }
   }
 }
 
 spec fn is_followed(
   contest: Contest,
-  survivors: [Bits],
-  waiting: Waiting,
+  survivors: [ProposalSet],
+  waiting: ProposalSet,
   challenger: Int,
 ) -> Bool {
   waiting < survivors.size
@@ -89,13 +80,18 @@ spec fn is_followed(
     }
 }
 
-spec fn are_followed_from(contest: Contest, survivors: [Bits], lowest: Int) -> Bool {
+spec fn are_followed_from(contest: Contest, survivors: [ProposalSet], lowest: Int) -> Bool {
   lowest >= 0 and every waiting in lowest..everyone(contest) + 1 {
     every challenger in 0..contest.size { is_followed(contest, survivors, waiting, challenger) }
   }
 }
 
-proof fn victor_can_survive(contest: Contest, waiting: Waiting, survivor: Int, challenger: Int) {
+proof fn victor_can_survive(
+  contest: Contest,
+  waiting: ProposalSet,
+  survivor: Int,
+  challenger: Int,
+) {
   require contest.has(survivor), can_survive(contest, waiting, survivor)
   require can_take(contest, waiting, challenger)
 
@@ -120,8 +116,8 @@ proof fn victor_can_survive(contest: Contest, waiting: Waiting, survivor: Int, c
 
 proof fn votes_are_held_together(
   contest: Contest,
-  waiting: Waiting,
-  before: Bits,
+  waiting: ProposalSet,
+  before: ProposalSet,
   challenger: Int,
   rivals: Rivals,
 ) {
@@ -135,21 +131,21 @@ proof fn votes_are_held_together(
   bits_after_vote(before, challenger, rivals.displaced)
   overlap_is_shared(before, rivals.displaced)
   prove every survivor in 0..contest.size {
-    if is_waiting(before, survivor) {
+    if contains(before, survivor) {
       can_survive(contest, without(waiting, challenger), contest.vote(survivor, challenger))
     }
   } by {
-    if is_waiting(before, survivor) { victor_can_survive(contest, waiting, survivor, challenger) }
+    if contains(before, survivor) { victor_can_survive(contest, waiting, survivor, challenger) }
   }
 }
 
-proof fn start_has_its_bit(contest: Contest, survivors: [Bits], start: [Int]) {
+proof fn start_has_its_bit(contest: Contest, survivors: [ProposalSet], start: [Int]) {
   require has_opening_bits(contest, survivors, contest.size)
   require are_followed_from(contest, survivors, 0)
   require start.size > 0, is_in_order(contest, start)
   claim leaves(contest, start, waiting_after(contest, start))
   claim contest.has(survivor_of(contest, start))
-  claim is_waiting(survivors[waiting_after(contest, start)], survivor_of(contest, start))
+  claim contains(survivors[waiting_after(contest, start)], survivor_of(contest, start))
 
   (earlier, next) = (start[..start.size - 1], start[start.size - 1])
   waiting = waiting_after(contest, earlier)
@@ -158,11 +154,11 @@ proof fn start_has_its_bit(contest: Contest, survivors: [Bits], start: [Int]) {
   take_next(contest, earlier, waiting, next)
 }
 
-proof fn last_survivors_are_the_winners(contest: Contest, survivors: [Bits]) {
+proof fn last_survivors_are_the_winners(contest: Contest, survivors: [ProposalSet]) {
   require can_all_survive(contest, survivors), has_opening_bits(contest, survivors, contest.size)
   require are_followed_from(contest, survivors, 0)
   claim every proposal in 0..contest.size {
-    is_waiting(survivors[0], proposal) == can_win(contest, proposal)
+    contains(survivors[0], proposal) == can_win(contest, proposal)
   } by {
     winners_are_counted(contest)
     agendas = all_lists(contest.size, contest.size)
@@ -170,7 +166,7 @@ proof fn last_survivors_are_the_winners(contest: Contest, survivors: [Bits]) {
       start_has_its_bit(contest, survivors, agenda)
     }
 
-    if is_waiting(survivors[0], proposal) { last_survivor_wins(contest, proposal) }
+    if contains(survivors[0], proposal) { last_survivor_wins(contest, proposal) }
   }
 }
 
