@@ -13,7 +13,7 @@ import ./proposal_set {
   without_clears_one_bit,
 }
 
-part knockouts, possible_winners, proofs/counting, proofs/knockouts, proofs/possible_winners
+part survivors, knockouts, proofs/counting, proofs/survivors, proofs/knockouts
 
 // For each survivor, the number of ways to finish the meeting so that a chosen proposal wins.
 type Row = [Int; max_proposals]

@@ -1,101 +1,33 @@
-// Why following the states finds every vote that a permitted agenda holds, and no other.
+// Why the possible survivors give every vote that a permitted agenda holds, and no other.
 part of counting
 
-spec fn can_survive(contest: Contest, waiting: ProposalSet, survivor: Int) -> Bool {
-  opaque
-
-  any start: [Int] {
-    start.size > 0 and leaves(contest, start, waiting) and survivor_of(contest, start) == survivor
+// Whether a challenger can come up against this survivor, while a set below `limit` is waiting.
+spec fn can_challenge(contest: Contest, challenger: Int, survivor: Int, limit: Int) -> Bool {
+  contest.has(survivor) and limit <= everyone(contest) + 1 and any waiting in 0..limit {
+    can_take(contest, waiting, challenger) and can_survive(contest, waiting, survivor)
   }
 }
 
-// Whether all that has been found so far can really happen.
-spec fn are_all_possible(contest: Contest, survivors: [Survivors], knockouts: Relation) -> Bool {
-  survivors.size == everyone(contest) + 1
-    and (every waiting in 0..survivors.size {
-      every survivor in 0..contest.size {
-        if survivors[waiting][survivor] { can_survive(contest, waiting, survivor) }
-      }
-    })
-    and every victor in 0..contest.size {
-      every loser in 0..contest.size {
-        if knockouts[victor][loser] { can_knock_out(contest, victor, loser) }
-      }
-    }
-}
-
-// Whether nothing that was found is lost, and only the rows below `limit` have changed.
-spec fn only_adds(
-  contest: Contest,
-  had_survivors: [Survivors],
-  had_knockouts: Relation,
-  survivors: [Survivors],
-  knockouts: Relation,
-  limit: Int,
-) -> Bool {
-  survivors.size == had_survivors.size
-    and (every waiting in 0..survivors.size {
-      every survivor in 0..contest.size {
-        if had_survivors[waiting][survivor] or waiting >= limit {
-          survivors[waiting][survivor] == had_survivors[waiting][survivor]
-        }
-      }
-    })
-    and every victor in 0..contest.size {
-      every loser in 0..contest.size {
-        if had_knockouts[victor][loser] { knockouts[victor][loser] }
-      }
-    }
-}
-
-spec fn has_openings(contest: Contest, survivors: [Survivors], limit: Int) -> Bool {
-  survivors.size == everyone(contest) + 1 and every first in 0..limit {
-    if can_take(contest, everyone(contest), first) {
-      survivors[without(everyone(contest), first)][first]
-    }
+spec fn are_opponents_of(contest: Contest, challenger: Int, set: ProposalSet, limit: Int) -> Bool {
+  every survivor in 0..max_proposals {
+    contains(set, survivor) == can_challenge(contest, challenger, survivor, limit)
   }
 }
 
-// Whether a challenger's votes against the survivors below `limit` have been followed.
-spec fn has_votes_of(
-  contest: Contest,
-  survivors: [Survivors],
-  knockouts: Relation,
-  waiting: ProposalSet,
-  challenger: Int,
-  limit: Int,
-) -> Bool {
-  waiting < survivors.size and limit <= contest.size and every survivor in 0..limit {
-    if can_take(contest, waiting, challenger) and survivors[waiting][survivor] {
-      after = survivors[without(waiting, challenger)]
-      if contest.displaces[challenger][survivor] {
-        after[challenger] and knockouts[challenger][survivor]
-      } else {
-        after[survivor] and knockouts[survivor][challenger]
-      }
-    }
-  }
+// Whether the victor can displace the loser as its challenger, or hold it off as the survivor.
+spec fn can_win_vote(contest: Contest, victor: Int, loser: Int) -> Bool {
+  all_sets = everyone(contest) + 1
+  contest.has(victor)
+    and contest.has(loser)
+    and (can_challenge(contest, victor, loser, all_sets) and contest.displaces[victor][loser]
+      or can_challenge(contest, loser, victor, all_sets) and not contest.displaces[loser][victor])
 }
 
-// Whether every vote has been followed, in the rows from `lowest` up.
-spec fn has_votes_from(
-  contest: Contest,
-  survivors: [Survivors],
-  knockouts: Relation,
-  lowest: Int,
-) -> Bool {
-  lowest >= 0 and every waiting in lowest..everyone(contest) + 1 {
-    every challenger in 0..contest.size {
-      has_votes_of(contest, survivors, knockouts, waiting, challenger, contest.size)
-    }
+// Whether `knockouts` is right about this victor, and each loser below `limit`.
+spec fn has_knockouts_by(contest: Contest, knockouts: Relation, victor: Int, limit: Int) -> Bool {
+  contest.has(victor) and limit <= contest.size and every loser in 0..limit {
+    knockouts[victor][loser] == can_knock_out(contest, victor, loser)
   }
-}
-
-proof fn opening_is_possible(contest: Contest, first: Int) {
-  require can_take(contest, everyone(contest), first)
-  claim can_survive(contest, without(everyone(contest), first), first)
-
-  take_next(contest, [], everyone(contest), first)
 }
 
 // A start that breaks no rule can go on with whatever is left of any permitted agenda.
@@ -127,17 +59,13 @@ proof fn start_is_held(contest: Contest, start: [Int], known: [Int], victor: Int
   pigeonhole(known, proposal => proposal, agenda)
 }
 
-spec fn is_vote_possible(contest: Contest, waiting: ProposalSet, victor: Int, loser: Int) -> Bool {
-  can_survive(contest, waiting, victor) and can_knock_out(contest, victor, loser)
-}
-
 proof fn vote_is_possible(contest: Contest, waiting: ProposalSet, survivor: Int, challenger: Int) {
   require permits_an_agenda(contest.size, contest.precedes), contest.has(survivor)
   require can_survive(contest, waiting, survivor), can_take(contest, waiting, challenger)
 
   spec victor = contest.vote(survivor, challenger)
   spec loser = if victor == survivor { challenger } else { survivor }
-  claim is_vote_possible(contest, without(waiting, challenger), victor, loser)
+  claim can_knock_out(contest, victor, loser)
 
   prove every start: [Int] {
     every known: [Int] {
@@ -145,7 +73,7 @@ proof fn vote_is_possible(contest: Contest, waiting: ProposalSet, survivor: Int,
           and leaves(contest, start, waiting)
           and survivor_of(contest, start) == survivor
           and keeps_order(contest.size, contest.precedes, known) {
-        is_vote_possible(contest, without(waiting, challenger), victor, loser)
+        can_knock_out(contest, victor, loser)
       }
     }
   } by {
@@ -160,63 +88,47 @@ proof fn vote_is_possible(contest: Contest, waiting: ProposalSet, survivor: Int,
   }
 }
 
-spec fn waiting_after(contest: Contest, start: [Int]) -> ProposalSet {
-  last = start.last() else return everyone(contest)
-  before = waiting_after(contest, start[..start.size - 1])
-  if contest.has(last) { without(before, last) } else { before }
-}
-
-proof fn start_is_followed(
-  contest: Contest,
-  survivors: [Survivors],
-  knockouts: Relation,
-  start: [Int],
-) {
-  require has_openings(contest, survivors, contest.size)
-  require has_votes_from(contest, survivors, knockouts, 0)
-  require start.size > 0, is_in_order(contest, start)
-  claim leaves(contest, start, waiting_after(contest, start))
-  claim contest.has(survivor_of(contest, start))
-  claim survivors[waiting_after(contest, start)][survivor_of(contest, start)]
-  claim every victor in 0..contest.size {
-    every loser in 0..contest.size {
-      if ends_in_knockout(contest, start, victor, loser) { knockouts[victor][loser] }
-    }
-  }
+proof fn last_vote_is_won(contest: Contest, start: [Int], victor: Int, loser: Int) {
+  require is_in_order(contest, start), ends_in_knockout(contest, start, victor, loser)
+  claim can_win_vote(contest, victor, loser)
 
   (earlier, next) = (start[..start.size - 1], start[start.size - 1])
-  waiting = waiting_after(contest, earlier)
-  if earlier.size > 0 {
-    start_is_followed(contest, survivors, knockouts, earlier)
-    prove has_votes_of(contest, survivors, knockouts, waiting, next, contest.size)
-  }
-
-  take_next(contest, earlier, waiting, next)
+  start_can_survive(contest, earlier)
+  take_next(contest, earlier, waiting_after(contest, earlier), next)
 }
 
-proof fn no_knockout_is_missed(contest: Contest, survivors: [Survivors], knockouts: Relation) {
-  require has_openings(contest, survivors, contest.size)
-  require has_votes_from(contest, survivors, knockouts, 0)
-  claim every victor in 0..contest.size {
-    every loser in 0..contest.size {
-      if can_knock_out(contest, victor, loser) { knockouts[victor][loser] }
+proof fn knockout_is_a_vote_won(contest: Contest, victor: Int, loser: Int) {
+  require permits_an_agenda(contest.size, contest.precedes), contest.has(victor), contest.has(loser)
+  claim can_knock_out(contest, victor, loser) == can_win_vote(contest, victor, loser)
+
+  prove every waiting in 0..everyone(contest) + 1 {
+    if can_take(contest, waiting, victor)
+        and can_survive(contest, waiting, loser)
+        and contest.displaces[victor][loser] {
+      can_knock_out(contest, victor, loser)
     }
+  } by {
+    vote_is_possible(contest, waiting, loser, victor)
+  }
+
+  prove every waiting in 0..everyone(contest) + 1 {
+    if can_take(contest, waiting, loser)
+        and can_survive(contest, waiting, victor)
+        and not contest.displaces[loser][victor] {
+      can_knock_out(contest, victor, loser)
+    }
+  } by {
+    vote_is_possible(contest, waiting, victor, loser)
   }
 
   prove every agenda: [Int] {
-    every taken in 1..agenda.size + 1 {
-      every victor in 0..contest.size {
-        every loser in 0..contest.size {
-          if is_permitted(contest, agenda)
-              and ends_in_knockout(contest, agenda[..taken], victor, loser) {
-            knockouts[victor][loser]
-          }
-        }
+    every taken in 0..agenda.size + 1 {
+      if is_permitted(contest, agenda)
+          and ends_in_knockout(contest, agenda[..taken], victor, loser) {
+        can_win_vote(contest, victor, loser)
       }
     }
   } by {
-    if is_permitted(contest, agenda) {
-      start_is_followed(contest, survivors, knockouts, agenda[..taken])
-    }
+    last_vote_is_won(contest, agenda[..taken], victor, loser)
   }
 }

@@ -1,7 +1,25 @@
-// Why following sets of survivors finds each proposal that can win, and no other.
+// Why following sets of survivors finds each proposal that can survive, and no other.
 part of counting
 
-proof fn bits_after_vote(survivors: ProposalSet, challenger: Int, displaced: ProposalSet) {
+// Whether some start of an agenda leaves just these proposals waiting, and this survivor.
+spec fn can_survive(contest: Contest, waiting: ProposalSet, survivor: Int) -> Bool {
+  opaque
+
+  any start: [Int] {
+    start.size > 0 and leaves(contest, start, waiting) and survivor_of(contest, start) == survivor
+  }
+}
+
+spec fn are_the_survivors(contest: Contest, survivors: [ProposalSet]) -> Bool {
+  survivors.size == everyone(contest) + 1 and every waiting in 0..survivors.size {
+    every survivor in 0..max_proposals {
+      contains(survivors[waiting], survivor)
+        == (contest.has(survivor) and can_survive(contest, waiting, survivor))
+    }
+  }
+}
+
+proof fn survivors_after_vote(survivors: ProposalSet, challenger: Int, displaced: ProposalSet) {
   require 0 <= challenger < max_proposals
   claim every proposal in 0..max_proposals {
     contains(after_vote(survivors, challenger, displaced), proposal)
@@ -24,9 +42,9 @@ spec fn are_all_rivals(contest: Contest, rivals: [Rivals]) -> Bool {
   }
 }
 
-spec fn can_each_survive(contest: Contest, waiting: ProposalSet, bits: ProposalSet) -> Bool {
+spec fn can_each_survive(contest: Contest, waiting: ProposalSet, set: ProposalSet) -> Bool {
   every survivor in 0..max_proposals {
-    if contains(bits, survivor) {
+    if contains(set, survivor) {
       contest.has(survivor) and can_survive(contest, waiting, survivor)
     }
   }
@@ -40,7 +58,7 @@ spec fn can_all_survive(contest: Contest, survivors: [ProposalSet]) -> Bool {
 }
 
 // Whether nothing that was found is lost, and only the sets below `limit` have changed.
-spec fn only_adds_bits(had: [ProposalSet], survivors: [ProposalSet], limit: Int) -> Bool {
+spec fn only_adds(had: [ProposalSet], survivors: [ProposalSet], limit: Int) -> Bool {
   survivors.size == had.size and every waiting in 0..had.size {
     (waiting < limit or survivors[waiting] == had[waiting]) and every survivor in 0..max_proposals {
       if contains(had[waiting], survivor) { contains(survivors[waiting], survivor) }
@@ -48,7 +66,7 @@ spec fn only_adds_bits(had: [ProposalSet], survivors: [ProposalSet], limit: Int)
   }
 }
 
-spec fn has_opening_bits(contest: Contest, survivors: [ProposalSet], limit: Int) -> Bool {
+spec fn has_openings(contest: Contest, survivors: [ProposalSet], limit: Int) -> Bool {
   survivors.size == everyone(contest) + 1 and every first in 0..limit {
     if can_take(contest, everyone(contest), first) {
       contains(survivors[without(everyone(contest), first)], first)
@@ -84,6 +102,13 @@ spec fn are_followed_from(contest: Contest, survivors: [ProposalSet], lowest: In
   lowest >= 0 and every waiting in lowest..everyone(contest) + 1 {
     every challenger in 0..contest.size { is_followed(contest, survivors, waiting, challenger) }
   }
+}
+
+proof fn opening_is_possible(contest: Contest, first: Int) {
+  require can_take(contest, everyone(contest), first)
+  claim can_survive(contest, without(everyone(contest), first), first)
+
+  take_next(contest, [], everyone(contest), first)
 }
 
 proof fn victor_can_survive(
@@ -128,7 +153,7 @@ proof fn votes_are_held_together(
   claim has_victors(contest, before, challenger, after)
   claim can_each_survive(contest, without(waiting, challenger), after)
 
-  bits_after_vote(before, challenger, rivals.displaced)
+  survivors_after_vote(before, challenger, rivals.displaced)
   overlap_is_shared(before, rivals.displaced)
   prove every survivor in 0..contest.size {
     if contains(before, survivor) {
@@ -139,34 +164,76 @@ proof fn votes_are_held_together(
   }
 }
 
-proof fn start_has_its_bit(contest: Contest, survivors: [ProposalSet], start: [Int]) {
-  require has_opening_bits(contest, survivors, contest.size)
-  require are_followed_from(contest, survivors, 0)
+spec fn waiting_after(contest: Contest, start: [Int]) -> ProposalSet {
+  last = start.last() else return everyone(contest)
+  before = waiting_after(contest, start[..start.size - 1])
+  if contest.has(last) { without(before, last) } else { before }
+}
+
+proof fn start_can_survive(contest: Contest, start: [Int]) {
   require start.size > 0, is_in_order(contest, start)
   claim leaves(contest, start, waiting_after(contest, start))
   claim contest.has(survivor_of(contest, start))
-  claim contains(survivors[waiting_after(contest, start)], survivor_of(contest, start))
+  claim can_survive(contest, waiting_after(contest, start), survivor_of(contest, start))
 
   (earlier, next) = (start[..start.size - 1], start[start.size - 1])
-  waiting = waiting_after(contest, earlier)
-  if earlier.size > 0 { start_has_its_bit(contest, survivors, earlier) }
+  if earlier.size > 0 { start_can_survive(contest, earlier) }
 
-  take_next(contest, earlier, waiting, next)
+  take_next(contest, earlier, waiting_after(contest, earlier), next)
 }
 
-proof fn last_survivors_are_the_winners(contest: Contest, survivors: [ProposalSet]) {
-  require can_all_survive(contest, survivors), has_opening_bits(contest, survivors, contest.size)
+proof fn start_is_followed(contest: Contest, survivors: [ProposalSet], start: [Int]) {
+  require has_openings(contest, survivors, contest.size)
   require are_followed_from(contest, survivors, 0)
-  claim every proposal in 0..contest.size {
-    contains(survivors[0], proposal) == can_win(contest, proposal)
+  require start.size > 0, is_in_order(contest, start)
+
+  spec waiting = waiting_after(contest, start)
+  claim waiting < survivors.size and contains(survivors[waiting], survivor_of(contest, start))
+
+  (earlier, next) = (start[..start.size - 1], start[start.size - 1])
+  if earlier.size > 0 {
+    start_can_survive(contest, earlier)
+    start_is_followed(contest, survivors, earlier)
+  }
+
+  take_next(contest, earlier, waiting_after(contest, earlier), next)
+}
+
+proof fn same_proposals_wait(contest: Contest, start: [Int], one: ProposalSet, other: ProposalSet) {
+  require leaves(contest, start, one), leaves(contest, start, other)
+  claim one == other
+}
+
+proof fn no_survivor_is_missed(contest: Contest, survivors: [ProposalSet]) {
+  require can_all_survive(contest, survivors), has_openings(contest, survivors, contest.size)
+  require are_followed_from(contest, survivors, 0)
+  claim are_the_survivors(contest, survivors)
+
+  prove every start: [Int] {
+    every waiting in 0..survivors.size {
+      if start.size > 0 and leaves(contest, start, waiting) {
+        contains(survivors[waiting], survivor_of(contest, start))
+      }
+    }
   } by {
-    winners_are_counted(contest)
+    if start.size > 0 and leaves(contest, start, waiting) {
+      start_can_survive(contest, start)
+      start_is_followed(contest, survivors, start)
+      same_proposals_wait(contest, start, waiting, waiting_after(contest, start))
+    }
+  }
+}
+
+proof fn last_survivors_are_the_winners(contest: Contest) {
+  claim every proposal in 0..contest.size {
+    can_survive(contest, 0, proposal) == can_win(contest, proposal)
+  } by {
     agendas = all_lists(contest.size, contest.size)
     if agendas.first_where(agenda => is_won_by(contest, agenda, proposal)) is some(agenda) {
-      start_has_its_bit(contest, survivors, agenda)
+      start_can_survive(contest, agenda)
     }
 
-    if contains(survivors[0], proposal) { last_survivor_wins(contest, proposal) }
+    if can_survive(contest, 0, proposal) { last_survivor_wins(contest, proposal) }
   }
 }
 

@@ -1,7 +1,8 @@
-// Finds who can win without counting, which is quick enough to repeat for thousands of absences.
+// Finds who can be the survivor at each point of a meeting, by following the states forward from
+// the opening. The possible winners and the possible knockouts are both read from that.
 //
-// It follows the states forward from the opening, and holds a challenger's votes against all the
-// possible survivors at once.
+// It counts nothing, and holds a challenger's votes against all the possible survivors at once, so
+// it's quick enough to repeat for thousands of absences.
 part of counting
 
 // A challenger's part of the contest.
@@ -35,13 +36,12 @@ fn follow(contest: Contest, rivals: [Rivals], waiting: ProposalSet, edit survivo
   proved require can_all_survive(contest, survivors)
   claim never panics
   claim can_all_survive(contest, survivors)
-  claim only_adds_bits(old survivors, survivors, waiting)
+  claim only_adds(old survivors, survivors, waiting)
   claim every challenger in 0..contest.size { is_followed(contest, survivors, waiting, challenger) }
 
   before = survivors[waiting]
   for challenger, its in rivals {
-    invariant can_all_survive(contest, survivors)
-      and only_adds_bits(old survivors, survivors, waiting)
+    invariant can_all_survive(contest, survivors) and only_adds(old survivors, survivors, waiting)
     invariant every done in 0..challenger { is_followed(contest, survivors, waiting, done) }
 
     proof overlap_is_shared(waiting, its.earlier)
@@ -54,19 +54,17 @@ fn follow(contest: Contest, rivals: [Rivals], waiting: ProposalSet, edit survivo
   }
 }
 
-// The proposals that win some permitted agenda, in the order that they were listed.
-pub fn possible_winners(contest: Contest) -> List<Int> {
+// For each set of waiting proposals, those that can have survived until then.
+fn possible_survivors(contest: Contest) -> List<ProposalSet> {
   claim never panics
   claim terminates
-  claim every proposal: Int { result.has(proposal) == can_win(contest, proposal) }
+  claim are_the_survivors(contest, result)
 
   all = everyone(contest)
   rivals = List.filled_by(contest.size, challenger => rivals_of(contest, challenger))
-
-  // For each set of waiting proposals, those that can have survived until then.
   var survivors = List<ProposalSet>.filled(all + 1, 0)
   for first in 0..contest.size {
-    invariant can_all_survive(contest, survivors) and has_opening_bits(contest, survivors, first)
+    invariant can_all_survive(contest, survivors) and has_openings(contest, survivors, first)
 
     if not is_ready(contest, all, first) { continue }
     rest = without(all, first)
@@ -75,15 +73,28 @@ pub fn possible_winners(contest: Contest) -> List<Int> {
     survivors[rest] = including(survivors[rest], first)
   }
 
+  // Taking a proposal makes a set's number smaller, so a set is complete when its turn comes.
   for waiting in reverse 0..all + 1 {
+    // Nothing is found that can't happen, and nothing is missed in the sets that are done.
     invariant can_all_survive(contest, survivors)
-    invariant has_opening_bits(contest, survivors, contest.size)
+    invariant has_openings(contest, survivors, contest.size)
     invariant are_followed_from(contest, survivors, waiting)
 
     follow(contest, rivals, waiting, edit survivors)
   }
 
-  proof last_survivors_are_the_winners(contest, survivors)
+  proof no_survivor_is_missed(contest, survivors)
+  survivors
+}
+
+// The proposals that win some permitted agenda, in the order that they were listed.
+pub fn possible_winners(contest: Contest) -> List<Int> {
+  claim never panics
+  claim terminates
+  claim every proposal: Int { result.has(proposal) == can_win(contest, proposal) }
+
+  survivors = possible_survivors(contest)
+  proof last_survivors_are_the_winners(contest)
   List
     .filled_by(contest.size, proposal => proposal)
     .filter(proposal => contains(survivors[0], proposal))
