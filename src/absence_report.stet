@@ -5,24 +5,25 @@ import ./counting
 import ./meeting { Meeting, are_present }
 import ./report
 
-// The agenda that the report would give for a proposal, with this group absent too.
-fn example_without(meeting: Meeting, group: [Int], proposal: Int) -> List<Int> {
-  proved require are_present(meeting.ballots, group), can_win_without(meeting, group, proposal)
-  claim is_won_by(meeting.without(group).contest(), result, proposal)
+// The agenda that the report would give for a proposal, with these absent too.
+fn example_without(meeting: Meeting, absentees: [Int], proposal: Int) -> List<Int> {
+  proved require are_present(meeting.ballots, absentees),
+    can_win_without(meeting, absentees, proposal)
+  claim is_won_by(meeting.without(absentees).contest(), result, proposal)
 
-  smaller = meeting.without(group)
+  smaller = meeting.without(absentees)
   contest = smaller.contest()
-  proof absences.report_agrees(meeting, group, smaller, contest)
+  proof absences.report_agrees(meeting, absentees, smaller, contest)
   counting.example_for(contest, proposal)
 }
 
-fn entry(meeting: Meeting, outlook: Outlook, proposal: Int, group: [Int]) -> Text {
-  proved require are_present(meeting.ballots, group)
-  proved require outlook.winners.has(proposal) != can_win_without(meeting, group, proposal)
+fn entry(meeting: Meeting, outlook: Outlook, proposal: Int, absentees: [Int]) -> Text {
+  proved require are_present(meeting.ballots, absentees)
+  proved require outlook.winners.has(proposal) != can_win_without(meeting, absentees, proposal)
 
-  (name, people) = (meeting.proposals[proposal], meeting.list_people(group))
+  (name, people) = (meeting.proposals[proposal], meeting.list_people(absentees))
   if outlook.winners.has(proposal) { return "{name} couldn't win without {people}\n" }
-  agenda = example_without(meeting, group, proposal)
+  agenda = example_without(meeting, absentees, proposal)
   "{name} could win without {people}\n{report.example_line(meeting, proposal, agenda)}"
 }
 
@@ -33,8 +34,8 @@ pub fn write(meeting: Meeting, limit: Limit) -> Text {
     outlook.fewest() else return "Who can win is the same with up to {limit} absent.\n\n{rules}"
 
   var text = "Who can win could change with {fewest} absent.\n\n{rules}\n"
-  for proposal, found in outlook.groups {
-    if found is some(group) { text.add(entry(meeting, outlook, proposal, group)) }
+  for proposal, found in outlook.absentees {
+    if found is some(absentees) { text.add(entry(meeting, outlook, proposal, absentees)) }
   }
 
   text

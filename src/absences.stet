@@ -1,9 +1,9 @@
 // Finds the fewest people whose absence would change whether a proposal can win.
 //
-// A group of people is a list of their ballots' numbers. Groups are tried in dictionary order, with
-// two shortcuts: of those who hold one ranking only the first few are tried, and who can win is
-// worked out just once for all the groups that leave every vote with the same result. No group is
-// tried if the margins alone show that none could matter.
+// Absentees are listed by their ballots' numbers. The lists are tried in dictionary order, with two
+// shortcuts: of those who hold one ranking only the first few are tried, and who can win is worked
+// out just once for all the lists that leave every vote with the same result. No list is tried if
+// the margins alone show that none could matter.
 import ./contest {
   Contest, Relation, agendas_permitted, can_win, displaces_every_rival, is_one_way, is_permitted,
   max_proposals, no_pairs, strongest_always_wins,
@@ -18,50 +18,50 @@ part proofs/absences, proofs/settled
 pub type Limit = Int where 1 <= it <= 3, "expected 1, 2 or 3"
 
 pub data Outlook {
-  winners: List<Int>,        // The proposals that can win now.
-  groups: List<List<Int>?>,  // For each proposal, a smallest group that changes that, if any does.
+  winners: List<Int>,           // The proposals that can win now.
+  absentees: List<List<Int>?>,  // For each proposal, the fewest that change that, if any do.
 }
 
-// Whether up to `limit` of those present could stay away as this group, and leave somebody.
-pub spec fn could_stay_away(meeting: Meeting, limit: Int, group: [Int]) -> Bool {
-  are_present(meeting.ballots, group)
-    and group.size <= limit
-    and group.size < meeting.ballots.sum(ballot => ballot.members - ballot.absent)
+// Whether these are up to `limit` of those present, and would leave somebody.
+pub spec fn could_stay_away(meeting: Meeting, limit: Int, absentees: [Int]) -> Bool {
+  are_present(meeting.ballots, absentees)
+    and absentees.size <= limit
+    and absentees.size < meeting.ballots.sum(ballot => ballot.members - ballot.absent)
 }
 
-// Whether a proposal would win some permitted agenda with this group absent too.
-pub spec fn can_win_without(meeting: Meeting, group: [Int], proposal: Int) -> Bool {
+// Whether a proposal would win some permitted agenda with these absent too.
+pub spec fn can_win_without(meeting: Meeting, absentees: [Int], proposal: Int) -> Bool {
   opaque
 
   any contest: Contest {
-    meeting.has_contest_without(group, contest) and can_win(contest, proposal)
+    meeting.has_contest_without(absentees, contest) and can_win(contest, proposal)
   }
 }
 
-pub spec fn changes(meeting: Meeting, group: [Int], proposal: Int) -> Bool {
-  can_win_without(meeting, group, proposal) != can_win_without(meeting, [], proposal)
+pub spec fn changes(meeting: Meeting, absentees: [Int], proposal: Int) -> Bool {
+  can_win_without(meeting, absentees, proposal) != can_win_without(meeting, [], proposal)
 }
 
-// Whether the winners are right, and each group that's given could stay away and has its effect.
+// Whether the winners are right, and the absentees that are given could stay away to that effect.
 pub spec fn Outlook.is_true_of(self, meeting: Meeting, limit: Int) -> Bool {
-  @groups.size == meeting.proposals.size
+  @absentees.size == meeting.proposals.size
     and (every proposal: Int {
       @winners.has(proposal) == can_win_without(meeting, [], proposal)
     })
-    and every proposal in 0..@groups.size {
-      if @groups[proposal] is some(group) {
-        could_stay_away(meeting, limit, group) and changes(meeting, group, proposal)
+    and every proposal in 0..@absentees.size {
+      if @absentees[proposal] is some(absentees) {
+        could_stay_away(meeting, limit, absentees) and changes(meeting, absentees, proposal)
       }
     }
 }
 
-// Whether each proposal that a group changes has been given a group, and one that's no larger.
-pub spec fn Outlook.covers(self, meeting: Meeting, group: [Int]) -> Bool {
+// Whether each proposal that these absentees change has been given some, and no more than these.
+pub spec fn Outlook.covers(self, meeting: Meeting, absentees: [Int]) -> Bool {
   opaque
 
-  every proposal in 0..@groups.size {
-    if changes(meeting, group, proposal) {
-      @groups[proposal] is some(found) and found.size <= group.size
+  every proposal in 0..@absentees.size {
+    if changes(meeting, absentees, proposal) {
+      @absentees[proposal] is some(found) and found.size <= absentees.size
     }
   }
 }
@@ -69,14 +69,14 @@ pub spec fn Outlook.covers(self, meeting: Meeting, group: [Int]) -> Bool {
 // votes[a][b]: how many of those present prefer a to b.
 type Votes = [[Int; max_proposals]; max_proposals]
 
-// What stays the same for every group that's tried.
+// What stays the same whoever is tried.
 type Roll {
   meeting: read Meeting,
   members: Int,
   votes: Votes,
   // For each ballot, the last one before it with its ranking and someone present.
   alike: List<Int?>,
-  largest: Int,  // The size of the largest group.
+  most_absent: Int,  // The limit, or fewer if it would leave nobody.
 }
 
 fn votes_of(meeting: Meeting) -> Votes {
@@ -106,29 +106,29 @@ fn link_alike(ballots: [Ballot]) -> List<Int?> {
   alike
 }
 
-fn Roll.votes_without(self, group: [Int], better: Int, worse: Int) -> Int {
-  proved require @is_right(), are_present(@meeting.ballots, group)
+fn Roll.votes_without(self, absentees: [Int], better: Int, worse: Int) -> Int {
+  proved require @is_right(), are_present(@meeting.ballots, absentees)
   proved require 0 <= better < @meeting.proposals.size, 0 <= worse < @meeting.proposals.size
   claim result
     == preferring(@meeting.ballots, better, worse)
-      - preferring_among(@meeting.ballots, group, better, worse)
+      - preferring_among(@meeting.ballots, absentees, better, worse)
 
-  lost = group.count(person => @meeting.ballots[person].prefers(better, worse))
+  lost = absentees.count(person => @meeting.ballots[person].prefers(better, worse))
   @votes[better][worse] - lost
 }
 
-// The contest with this group absent too. It takes their votes away, and doesn't count afresh.
-fn Roll.contest_without(self, group: [Int]) -> Contest {
-  proved require @is_right(), are_present(@meeting.ballots, group)
-  claim @meeting.has_contest_without(group, result)
+// The contest with these absent too. It takes their votes away, and doesn't count afresh.
+fn Roll.contest_without(self, absentees: [Int]) -> Contest {
+  proved require @is_right(), are_present(@meeting.ballots, absentees)
+  claim @meeting.has_contest_without(absentees, result)
 
   size = @meeting.proposals.size
   var displaces = no_pairs
   for challenger in 0..size {
     for survivor in 0..size {
       displaces[challenger][survivor] = @meeting.majority.is_met(Tally {
-        in_favor: @votes_without(group, challenger, survivor),
-        against: @votes_without(group, survivor, challenger),
+        in_favor: @votes_without(absentees, challenger, survivor),
+        against: @votes_without(absentees, survivor, challenger),
         members: @members,
       })
     }
@@ -138,112 +138,124 @@ fn Roll.contest_without(self, group: [Int]) -> Contest {
 }
 
 // Whether a vote has the same result even if all who stay away are on one side of it.
-fn Roll.is_safe(self, challenger: Int, survivor: Int) -> Bool {
-  proved require @is_right(), @largest >= 0
+fn Roll.vote_cannot_turn(self, challenger: Int, survivor: Int) -> Bool {
+  proved require @is_right(), @most_absent >= 0
   proved require 0 <= challenger < @meeting.proposals.size, 0 <= survivor < @meeting.proposals.size
-  claim if result { never_turns(@meeting, @largest, challenger, survivor) } by {
+  claim if result { never_turns(@meeting, @most_absent, challenger, survivor) } by {
     if result { margin_is_enough(self, challenger, survivor) }
   }
 
   (in_favor, against) = (@votes[challenger][survivor], @votes[survivor][challenger])
-  worst = Tally { in_favor: in_favor - min(in_favor, @largest), against, members: @members }
-  best = Tally { in_favor, against: against - min(against, @largest), members: @members }
+  worst = Tally { in_favor: in_favor - min(in_favor, @most_absent), against, members: @members }
+  best = Tally { in_favor, against: against - min(against, @most_absent), members: @members }
   @meeting.majority.is_met(worst) == @meeting.majority.is_met(best)
 }
 
 // Whether no vote could turn, or else one proposal displaces every rival whoever stays away.
-fn Roll.is_settled(self, contest: Contest) -> Bool {
-  proved require @is_right(), @largest >= 0, @meeting.has_contest_without([], contest)
+fn Roll.no_absence_matters(self, contest: Contest) -> Bool {
+  proved require @is_right(), @most_absent >= 0, @meeting.has_contest_without([], contest)
   claim if result {
-    no_vote_turns(@meeting, @largest) or has_safe_leader(@meeting, @largest, contest)
+    no_vote_turns(@meeting, @most_absent) or has_lasting_leader(@meeting, @most_absent, contest)
   }
 
   all = @meeting.numbers()
-  all.all(challenger => all.all(survivor => @is_safe(challenger, survivor)))
+  all.all(challenger => all.all(survivor => @vote_cannot_turn(challenger, survivor)))
     or all.any(leader => all.all(rival => {
-      rival == leader or contest.displaces[leader][rival] and @is_safe(leader, rival)
+      rival == leader or contest.displaces[leader][rival] and @vote_cannot_turn(leader, rival)
     }))
 }
 
-// Whether any of a ballot's members would still be present without this group.
-fn Roll.has_one_left(self, group: [Int], person: Int) -> Bool {
-  group.count(other => other == person) < @meeting.ballots[person].present()
+// Whether any of a ballot's members would still be present without these absentees.
+fn Roll.has_one_left(self, absentees: [Int], person: Int) -> Bool {
+  absentees.count(other => other == person) < @meeting.ballots[person].present()
 }
 
-// Whether this person could join the group, and nobody earlier with the same ranking could instead.
-fn Roll.is_worth_adding(self, group: [Int], person: Int) -> Bool {
+// Whether this person could join the absentees, and nobody earlier with the same ranking could
+// instead.
+fn Roll.is_worth_adding(self, absentees: [Int], person: Int) -> Bool {
   proved require @is_right(), 0 <= person < @meeting.ballots.size
-  claim result == is_next_to_go(@meeting.ballots, @alike, group, person)
+  claim result == is_next_to_go(@meeting.ballots, @alike, absentees, person)
 
-  if @alike[person] is some(earlier) and @has_one_left(group, earlier) { return false }
-  @has_one_left(group, person)
+  if @alike[person] is some(earlier) and @has_one_left(absentees, earlier) { return false }
+  @has_one_left(absentees, person)
 }
 
-// Keeps the group for each proposal that it changes, unless an earlier one is as small.
-fn Outlook.note(edit self, group: [Int], winners: [Int]) {
-  claim @winners == old @winners and @groups.size == (old @groups).size
-  claim every proposal in 0..@groups.size { is_noted(old self, self, group, winners, proposal) }
+// Keeps these absentees for each proposal that they change, unless as few were found earlier.
+fn Outlook.note(edit self, absentees: [Int], winners: [Int]) {
+  claim @winners == old @winners and @absentees.size == (old @absentees).size
+  claim every proposal in 0..@absentees.size {
+    is_noted(old self, self, absentees, winners, proposal)
+  }
 
-  for proposal in 0..@groups.size {
+  for proposal in 0..@absentees.size {
     if winners.has(proposal) == @winners.has(proposal) { continue }
-    if @groups[proposal] is some(kept) and kept.size <= group.size { continue }
-    @groups[proposal] = copy group
+    if @absentees[proposal] is some(kept) and kept.size <= absentees.size { continue }
+    @absentees[proposal] = copy absentees
   }
 }
 
 // Who can win, for each set of results that has been met so far.
-type Known = Map<Relation, List<Int>>
+type WinnersCache = Map<Relation, List<Int>>
 
-fn try_group(roll: Roll, group: [Int], edit known: Known, edit outlook: Outlook) {
-  proved require roll.is_right(), could_stay_away(roll.meeting, roll.largest, group)
-  proved require is_known_right(roll.meeting, known), outlook.is_true_of(roll.meeting, roll.largest)
-  claim is_known_right(roll.meeting, known) and outlook.is_true_of(roll.meeting, roll.largest)
-  claim outlook.covers(roll.meeting, group) and loses_nothing(roll.meeting, old outlook, outlook)
+fn try_absentees(roll: Roll, absentees: [Int], edit cache: WinnersCache, edit outlook: Outlook) {
+  proved require roll.is_right(), could_stay_away(roll.meeting, roll.most_absent, absentees)
+  proved require is_cache_right(roll.meeting, cache),
+    outlook.is_true_of(roll.meeting, roll.most_absent)
+  claim is_cache_right(roll.meeting, cache) and outlook.is_true_of(roll.meeting, roll.most_absent)
+  claim outlook.covers(roll.meeting, absentees)
+    and loses_nothing(roll.meeting, old outlook, outlook)
 
-  contest = roll.contest_without(group)
-  winners = known.get_or_insert_by(contest.displaces, () => counting.possible_winners(contest))
-  proof contest_decides(roll.meeting, group, contest)
+  contest = roll.contest_without(absentees)
+  winners = cache.get_or_insert_by(contest.displaces, () => counting.possible_winners(contest))
+  proof contest_decides(roll.meeting, absentees, contest)
   spec before = outlook
-  outlook.note(group, winners)
-  proof noting_covers(roll.meeting, roll.largest, before, outlook, group, winners)
+  outlook.note(absentees, winners)
+  proof noting_covers(roll.meeting, roll.most_absent, before, outlook, absentees, winners)
 }
 
 // The ballots that are held by someone who is present. The search never looks at the others.
-fn attended(ballots: [Ballot]) -> List<Int> {
+fn attended_ballots(ballots: [Ballot]) -> List<Int> {
   claim has_all_present_from(ballots, result, 0)
 
-  var people = List<Int>()
+  var candidates = List<Int>()
   for person, ballot in ballots {
-    if ballot.present() > 0 { people.push(person) }
+    if ballot.present() > 0 { candidates.push(person) }
   }
 
-  people
+  candidates
 }
 
-// Tries this group, and then the larger ones that go on from it with some of `people`.
-fn explore(roll: Roll, group: [Int], people: [Int], edit known: Known, edit outlook: Outlook) {
-  proved require roll.is_right(), could_stay_away(roll.meeting, roll.largest, group)
-  proved require has_all_present_from(roll.meeting.ballots, people, group.last() else 0)
-  proved require is_known_right(roll.meeting, known), outlook.is_true_of(roll.meeting, roll.largest)
-  claim is_known_right(roll.meeting, known) and outlook.is_true_of(roll.meeting, roll.largest)
+// Tries these absentees, and then the longer lists that go on from them with some of `candidates`.
+fn explore(
+  roll: Roll,
+  absentees: [Int],
+  candidates: [Int],
+  edit cache: WinnersCache,
+  edit outlook: Outlook,
+) {
+  proved require roll.is_right(), could_stay_away(roll.meeting, roll.most_absent, absentees)
+  proved require has_all_present_from(roll.meeting.ballots, candidates, absentees.last() else 0)
+  proved require is_cache_right(roll.meeting, cache),
+    outlook.is_true_of(roll.meeting, roll.most_absent)
+  claim is_cache_right(roll.meeting, cache) and outlook.is_true_of(roll.meeting, roll.most_absent)
   claim loses_nothing(roll.meeting, old outlook, outlook)
-  claim covers_all_from(roll, outlook, group, roll.meeting.ballots.size)
+  claim covers_all_from(roll, outlook, absentees, roll.meeting.ballots.size)
 
-  try_group(roll, group, edit known, edit outlook)
-  proof nothing_comes_before(roll, outlook, group)
-  if group.size >= roll.largest { return }
+  try_absentees(roll, absentees, edit cache, edit outlook)
+  proof nothing_comes_before(roll, outlook, absentees)
+  if absentees.size >= roll.most_absent { return }
 
-  for at, person in people {
-    // Each group that goes on with someone earlier has been dealt with.
-    invariant covers_all_from(roll, outlook, group, first_of(roll, people[at..]))
+  for at, person in candidates {
+    // Each list that goes on with someone earlier has been dealt with.
+    invariant covers_all_from(roll, outlook, absentees, first_of(roll, candidates[at..]))
 
     spec before = outlook
-    if roll.is_worth_adding(group, person) {
-      explore(roll, group + [person], people[at..], edit known, edit outlook)
+    if roll.is_worth_adding(absentees, person) {
+      explore(roll, absentees + [person], candidates[at..], edit cache, edit outlook)
     }
 
-    proof one_more_is_covered(roll, before, outlook, group, person)
-    proof absent_are_covered(roll, outlook, group, people[at + 1..], person + 1)
+    proof one_more_is_covered(roll, before, outlook, absentees, person)
+    proof absent_are_covered(roll, outlook, absentees, candidates[at + 1..], person + 1)
   }
 }
 
@@ -251,8 +263,8 @@ fn explore(roll: Roll, group: [Int], people: [Int], edit known: Known, edit outl
 pub fn search(meeting: Meeting, limit: Limit) -> Outlook {
   require meeting.present() > 0
   claim result.is_true_of(meeting, limit)
-  claim every group: [Int] {
-    if could_stay_away(meeting, limit, group) { result.covers(meeting, group) }
+  claim every absentees: [Int] {
+    if could_stay_away(meeting, limit, absentees) { result.covers(meeting, absentees) }
   }
 
   roll = Roll {
@@ -260,27 +272,29 @@ pub fn search(meeting: Meeting, limit: Limit) -> Outlook {
     members: meeting.members(),
     votes: votes_of(meeting),
     alike: link_alike(meeting.ballots),
-    largest: min(limit, meeting.present() - 1),
+    most_absent: min(limit, meeting.present() - 1),
   }
 
   contest = meeting.contest()
   proof contest_decides(meeting, [], contest)
   var outlook = Outlook {
     winners: counting.possible_winners(contest),
-    groups: List.filled(meeting.proposals.size, none),
+    absentees: List.filled(meeting.proposals.size, none),
   }
 
-  if roll.is_settled(contest) {
-    proof settled_is_covered(meeting, limit, roll.largest, contest, outlook)
+  if roll.no_absence_matters(contest) {
+    proof no_change_is_covered(meeting, limit, roll.most_absent, contest, outlook)
     return outlook
   }
 
-  var known: Known = Map()
-  explore(roll, [], attended(meeting.ballots), edit known, edit outlook)
-  prove every group: [Int] {
-    if could_stay_away(meeting, limit, group) { outlook.covers(meeting, group) }
+  var cache: WinnersCache = Map()
+  explore(roll, [], attended_ballots(meeting.ballots), edit cache, edit outlook)
+  prove every absentees: [Int] {
+    if could_stay_away(meeting, limit, absentees) { outlook.covers(meeting, absentees) }
   } by {
-    if could_stay_away(meeting, limit, group) { no_group_is_missed(roll, outlook, group) }
+    if could_stay_away(meeting, limit, absentees) {
+      no_absentees_are_missed(roll, outlook, absentees)
+    }
   }
 
   outlook
@@ -288,13 +302,13 @@ pub fn search(meeting: Meeting, limit: Limit) -> Outlook {
 
 // The fewest people whose absence changes who can win, or none if it stays the same.
 pub fn Outlook.fewest(self) -> Int? {
-  claim every found in @groups {
-    if found is some(group) { result is some(fewest) and fewest <= group.size }
+  claim every found in @absentees {
+    if found is some(absentees) { result is some(fewest) and fewest <= absentees.size }
   }
 
   claim if result is some(fewest) {
-    any found in @groups { found is some(group) and group.size == fewest }
+    any found in @absentees { found is some(absentees) and absentees.size == fewest }
   }
 
-  @groups.filter_map(group => group?.size).min()
+  @absentees.filter_map(absentees => absentees?.size).min()
 }

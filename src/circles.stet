@@ -217,26 +217,28 @@ fn candidates_for(contest: Contest, winners: [Int]) -> List<Circle> {
 }
 
 // For each proposal, a number that it shares with those that are linked to it.
-type Groups = [Int; max_proposals]
+type Clusters = [Int; max_proposals]
 
-// Puts these proposals and all that are linked to them in one group, unless they already are.
-fn link(edit groups: Groups, proposals: [Int]) -> Bool {
+// Puts these proposals and all that are linked to them in one cluster, unless they already are.
+fn link(edit clusters: Clusters, proposals: [Int]) -> Bool {
   proved require every proposal in proposals { 0 <= proposal < max_proposals }
   claim never panics
   claim if not result {
-    groups == old groups and every one in proposals {
-      every other in proposals { groups[one] == groups[other] }
+    clusters == old clusters and every one in proposals {
+      every other in proposals { clusters[one] == clusters[other] }
     }
   }
 
   claim every proposal in 0..max_proposals {
-    if is_linked(groups, proposal) { is_linked(old groups, proposal) or proposals.has(proposal) }
+    if is_linked(clusters, proposal) {
+      is_linked(old clusters, proposal) or proposals.has(proposal)
+    }
   }
 
-  joined = proposals.map(proposal => groups[proposal])
-  if joined.all(group => group == joined[0]) { return false }
-  for edit group in groups {
-    if joined.has(group) { group = joined[0] }
+  joined = proposals.map(proposal => clusters[proposal])
+  if joined.all(cluster => cluster == joined[0]) { return false }
+  for edit cluster in clusters {
+    if joined.has(cluster) { cluster = joined[0] }
   }
 
   true
@@ -259,11 +261,11 @@ pub fn linking(contest: Contest, winners: [Int]) -> List<Circle> {
   var candidates = candidates_for(contest, winners)
   candidates.sort_by(circle => (circle.kind != :decisive, circle.proposals.size))
 
-  var groups: Groups = [0; max_proposals], circles = List<Circle>()
-  for proposal in 0..max_proposals { groups[proposal] = proposal }
+  var clusters: Clusters = [0; max_proposals], circles = List<Circle>()
+  for proposal in 0..max_proposals { clusters[proposal] = proposal }
   for at, circle in candidates {
     invariant every proposal in 0..max_proposals {
-      if is_linked(groups, proposal) { is_shown(circles, proposal) }
+      if is_linked(clusters, proposal) { is_shown(circles, proposal) }
     }
 
     invariant every one in winners {
@@ -273,7 +275,7 @@ pub fn linking(contest: Contest, winners: [Int]) -> List<Circle> {
     }
 
     on_circle = circle.proposals.filter(proposal => winners.has(proposal))
-    is_new = link(edit groups, on_circle)
+    is_new = link(edit clusters, on_circle)
     if is_new { circles.push(circle) }
 
     // Two winners on a circle that's left out were linked already, so they're shown already.
@@ -283,7 +285,7 @@ pub fn linking(contest: Contest, winners: [Int]) -> List<Circle> {
             and one != other
             and circle.proposals.has(one)
             and circle.proposals.has(other) {
-          is_linked(groups, one)
+          is_linked(clusters, one)
         }
       }
     }

@@ -37,42 +37,49 @@ pub spec fn preferring(ballots: [Ballot], better: Int, worse: Int) -> Int {
 }
 
 // How many of these people prefer one proposal to another.
-pub spec fn preferring_among(ballots: [Ballot], people: [Int], better: Int, worse: Int) -> Int {
-  people.count(
+pub spec fn preferring_among(ballots: [Ballot], absentees: [Int], better: Int, worse: Int) -> Int {
+  absentees.count(
     person => ballots.get(person) is some(ballot) and ballot.places[better] < ballot.places[worse]
   )
 }
 
 // Whether these people are all present, with no ballot given more often than it has members there.
-pub spec fn are_present(ballots: [Ballot], people: [Int]) -> Bool {
-  every person in people {
+pub spec fn are_present(ballots: [Ballot], absentees: [Int]) -> Bool {
+  every person in absentees {
     0 <= person < ballots.size
-      and people.count(other => other == person) <= ballots[person].members - ballots[person].absent
+      and absentees.count(other => other == person)
+        <= ballots[person].members - ballots[person].absent
   }
 }
 
 // Whether a challenger would have the majority with these people absent too. They cast no vote, and
 // are still members.
-pub spec fn Meeting.displaces_without(self, people: [Int], challenger: Int, survivor: Int) -> Bool {
+pub spec fn Meeting.displaces_without(
+  self,
+  absentees: [Int],
+  challenger: Int,
+  survivor: Int,
+) -> Bool {
   opaque
 
   0 <= challenger < @proposals.size
     and 0 <= survivor < @proposals.size
     and @majority.is_reached(
       preferring(@ballots, challenger, survivor)
-        - preferring_among(@ballots, people, challenger, survivor),
+        - preferring_among(@ballots, absentees, challenger, survivor),
       preferring(@ballots, survivor, challenger)
-        - preferring_among(@ballots, people, survivor, challenger),
+        - preferring_among(@ballots, absentees, survivor, challenger),
       @ballots.sum(ballot => ballot.members),
     )
 }
 
-pub spec fn Meeting.has_contest_without(self, people: [Int], contest: Contest) -> Bool {
+pub spec fn Meeting.has_contest_without(self, absentees: [Int], contest: Contest) -> Bool {
   contest.size == @proposals.size
     and contest.precedes == @precedes
     and every challenger in 0..max_proposals {
       every survivor in 0..max_proposals {
-        contest.displaces[challenger][survivor] == @displaces_without(people, challenger, survivor)
+        contest.displaces[challenger][survivor]
+          == @displaces_without(absentees, challenger, survivor)
       }
     }
 }
@@ -102,9 +109,9 @@ pub fn Meeting.list_people(self, people: [Int]) -> Text {
 
 // The line that lists who is absent, or nothing if everyone is present.
 pub fn Meeting.absent_line(self) -> Text {
-  var people = List<Int>()
-  for person, ballot in @ballots { people.grow_by(ballot.absent, person) }
-  if people.is_empty() { "" } else { "Absent: {@list_people(people)}\n" }
+  var absentees = List<Int>()
+  for person, ballot in @ballots { absentees.grow_by(ballot.absent, person) }
+  if absentees.is_empty() { "" } else { "Absent: {@list_people(absentees)}\n" }
 }
 
 // Those who are absent are members too.
@@ -120,7 +127,7 @@ pub fn Meeting.mark_absent(edit self, person: Int) {
 }
 
 // Whether `after` has the same members and rules as `before`, and lacks just these people's votes.
-pub spec fn lacks_just(before: Meeting, people: [Int], after: Meeting) -> Bool {
+pub spec fn lacks_just(before: Meeting, absentees: [Int], after: Meeting) -> Bool {
   after.proposals == before.proposals
     and after.majority == before.majority
     and after.precedes == before.precedes
@@ -133,18 +140,18 @@ pub spec fn lacks_just(before: Meeting, people: [Int], after: Meeting) -> Bool {
       every worse in 0..max_proposals {
         preferring(after.ballots, better, worse)
           == preferring(before.ballots, better, worse)
-            - preferring_among(before.ballots, people, better, worse)
+            - preferring_among(before.ballots, absentees, better, worse)
       }
     }
 }
 
 // The same meeting with these people absent too.
-pub fn Meeting.without(take self, people: [Int]) -> Meeting {
-  proved require are_present(@ballots, people)
-  claim lacks_just(old self, people, result)
+pub fn Meeting.without(take self, absentees: [Int]) -> Meeting {
+  proved require are_present(@ballots, absentees)
+  claim lacks_just(old self, absentees, result)
 
-  for at, person in people {
-    invariant lacks_just(old self, people[..at], self)
+  for at, person in absentees {
+    invariant lacks_just(old self, absentees[..at], self)
 
     @mark_absent(person)
   }

@@ -38,6 +38,7 @@ table carries(rule: Rule, yes: Int, no: Int, members: Int) -> Bool {
 // Members who think alike, and their liking for each proposal. Higher is better.
 pub data Faction { members: Int, scores: List<Int>, absent: Int = 0 }
 
+// The working group: its members, who is absent, and what they vote on.
 pub data Group { size: Int, rule: Rule, factions: List<Faction>, required: List<(Int, Int)> }
 
 // How many proposals can come anywhere in a chain of the rest, and leave under 2,000 agendas.

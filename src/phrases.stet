@@ -144,22 +144,22 @@ pub fn Proposals.read_ranking(self, text: Str) -> [Int; max_proposals] {
 // Reads "A before B before C, D", and returns its pairs: A and B, B and C, B and D.
 pub fn Proposals.read_order(self, text: Str) -> List<(Int, Int)> {
   words = unicode.words(text)
-  var groups = List<Set<Int>>()
+  var stages = List<Set<Int>>()
   for part in words.split_where(word => is_before(word)) {
-    var group = Set<Int>()
-    for name in part.join(" ").split(',') { group.add(@find(name)) }
-    groups.push(group)
+    var stage = Set<Int>()
+    for name in part.join(" ").split(',') { stage.add(@find(name)) }
+    stages.push(stage)
   }
 
-  if groups.size < 2 { fail Problem.bad_order }
+  if stages.size < 2 { fail Problem.bad_order }
 
   // "A before B, C before D" could be one chain or two separate rules.
-  if groups[1..groups.size - 1].any(group => group.size > 1) { fail Problem.ambiguous_order }
+  if stages[1..stages.size - 1].any(stage => stage.size > 1) { fail Problem.ambiguous_order }
 
   var pairs = List<(Int, Int)>()
-  for at in 1..groups.size {
-    for earlier in groups[at - 1] {
-      for later in groups[at] { pairs.push_unique((earlier, later)) }
+  for at in 1..stages.size {
+    for earlier in stages[at - 1] {
+      for later in stages[at] { pairs.push_unique((earlier, later)) }
     }
   }
 

@@ -29,7 +29,7 @@ test "a ranking lists every proposal once, and may have ties" {
   expect abc().read_ranking("A >= B > C") fails :blank_name
 }
 
-test "an order is a chain of groups" {
+test "an order is a chain of stages" {
   expect abc().read_order("C before A Before B") == [(2, 0), (0, 1)]
   expect abc().read_order("A, B before C") == [(0, 2), (1, 2)]
   expect abc().read_order("A, B") fails :bad_order

@@ -1,4 +1,4 @@
-// Why the search misses no group, for all its shortcuts.
+// Why the search misses no list of absentees, for all its shortcuts.
 part of absences
 
 spec fn are_votes_of(meeting: Meeting, votes: Votes) -> Bool {
@@ -21,11 +21,11 @@ spec fn Roll.is_right(self) -> Bool {
   @members == @meeting.ballots.sum(ballot => ballot.members)
     and are_votes_of(@meeting, @votes)
     and are_alike(@meeting.ballots, @alike)
-    and @largest < @meeting.ballots.sum(ballot => ballot.members - ballot.absent)
+    and @most_absent < @meeting.ballots.sum(ballot => ballot.members - ballot.absent)
 }
 
-spec fn is_known_right(meeting: Meeting, known: Known) -> Bool {
-  every displaces, winners in known {
+spec fn is_cache_right(meeting: Meeting, cache: WinnersCache) -> Bool {
+  every displaces, winners in cache {
     every proposal: Int {
       winners.has(proposal) == can_win(
         Contest { size: meeting.proposals.size, displaces, precedes: meeting.precedes },
@@ -35,47 +35,47 @@ spec fn is_known_right(meeting: Meeting, known: Known) -> Bool {
   }
 }
 
-// A group leaves just one contest.
-proof fn contest_decides(meeting: Meeting, group: [Int], contest: Contest) {
-  require meeting.has_contest_without(group, contest)
+// A list of absentees leaves just one contest.
+proof fn contest_decides(meeting: Meeting, absentees: [Int], contest: Contest) {
+  require meeting.has_contest_without(absentees, contest)
   claim every proposal: Int {
-    can_win_without(meeting, group, proposal) == can_win(contest, proposal)
+    can_win_without(meeting, absentees, proposal) == can_win(contest, proposal)
   }
 
   prove every other: Contest {
-    if meeting.has_contest_without(group, other) { other == contest }
+    if meeting.has_contest_without(absentees, other) { other == contest }
   }
 }
 
-// So what's found of a group is what the report finds, once its people have been marked absent.
-pub proof fn report_agrees(meeting: Meeting, group: [Int], after: Meeting, contest: Contest) {
-  require lacks_just(meeting, group, after), after.has_contest_without([], contest)
+// So what's found of some absentees is what the report finds, once they have been marked absent.
+pub proof fn report_agrees(meeting: Meeting, absentees: [Int], after: Meeting, contest: Contest) {
+  require lacks_just(meeting, absentees, after), after.has_contest_without([], contest)
   claim every proposal: Int {
-    can_win_without(meeting, group, proposal) == can_win(contest, proposal)
+    can_win_without(meeting, absentees, proposal) == can_win(contest, proposal)
   }
 
-  contest_decides(meeting, group, contest)
+  contest_decides(meeting, absentees, contest)
 }
 
 spec fn is_noted(
   before: Outlook,
   after: Outlook,
-  group: [Int],
+  absentees: [Int],
   winners: [Int],
   proposal: Int,
 ) -> Bool {
-  if not (0 <= proposal < before.groups.size == after.groups.size) { return false }
+  if not (0 <= proposal < before.absentees.size == after.absentees.size) { return false }
   is_changed = winners.has(proposal) != before.winners.has(proposal)
-  if is_changed and not (before.groups[proposal] is some(kept) and kept.size <= group.size) {
-    after.groups[proposal] is some(found) and found == group
+  if is_changed and not (before.absentees[proposal] is some(kept) and kept.size <= absentees.size) {
+    after.absentees[proposal] is some(found) and found == absentees
   } else {
-    after.groups[proposal] == before.groups[proposal]
+    after.absentees[proposal] == before.absentees[proposal]
   }
 }
 
 spec fn loses_nothing(meeting: Meeting, before: Outlook, after: Outlook) -> Bool {
-  every group: [Int] {
-    if before.covers(meeting, group) { after.covers(meeting, group) }
+  every absentees: [Int] {
+    if before.covers(meeting, absentees) { after.covers(meeting, absentees) }
   }
 }
 
@@ -84,74 +84,76 @@ proof fn noting_covers(
   limit: Int,
   before: Outlook,
   after: Outlook,
-  group: [Int],
+  absentees: [Int],
   winners: [Int],
 ) {
-  require before.is_true_of(meeting, limit), could_stay_away(meeting, limit, group)
+  require before.is_true_of(meeting, limit), could_stay_away(meeting, limit, absentees)
   require every proposal: Int {
-    winners.has(proposal) == can_win_without(meeting, group, proposal)
+    winners.has(proposal) == can_win_without(meeting, absentees, proposal)
   }
 
-  require after.winners == before.winners, after.groups.size == before.groups.size
-  require every proposal in 0..after.groups.size {
-    is_noted(before, after, group, winners, proposal)
+  require after.winners == before.winners, after.absentees.size == before.absentees.size
+  require every proposal in 0..after.absentees.size {
+    is_noted(before, after, absentees, winners, proposal)
   }
 
   claim after.is_true_of(meeting, limit)
-  claim after.covers(meeting, group)
+  claim after.covers(meeting, absentees)
   claim loses_nothing(meeting, before, after)
 }
 
-spec fn has_more(ballots: [Ballot], group: [Int], person: Int) -> Bool {
+spec fn has_more(ballots: [Ballot], absentees: [Int], person: Int) -> Bool {
   ballots.get(person) is some(ballot)
-    and group.count(other => other == person) < ballot.members - ballot.absent
+    and absentees.count(other => other == person) < ballot.members - ballot.absent
 }
 
-// Whether someone earlier with the same ranking is outside the group, and could go instead.
-spec fn has_stand_in(ballots: [Ballot], alike: [Int?], group: [Int], person: Int) -> Bool {
-  0 <= person < alike.size and alike[person] is some(earlier) and has_more(ballots, group, earlier)
+// Whether someone earlier with the same ranking isn't one of the absentees, and could go instead.
+spec fn has_stand_in(ballots: [Ballot], alike: [Int?], absentees: [Int], person: Int) -> Bool {
+  0 <= person < alike.size
+    and alike[person] is some(earlier)
+    and has_more(ballots, absentees, earlier)
 }
 
-spec fn is_next_to_go(ballots: [Ballot], alike: [Int?], group: [Int], person: Int) -> Bool {
-  has_more(ballots, group, person) and not has_stand_in(ballots, alike, group, person)
+spec fn is_next_to_go(ballots: [Ballot], alike: [Int?], absentees: [Int], person: Int) -> Bool {
+  has_more(ballots, absentees, person) and not has_stand_in(ballots, alike, absentees, person)
 }
 
-// Whether the search comes to this group.
-spec fn is_tried(roll: Roll, group: [Int]) -> Bool {
+// Whether the search comes to this list of absentees.
+spec fn is_tried(roll: Roll, absentees: [Int]) -> Bool {
   opaque
 
-  group.size <= roll.largest and every at in 0..group.size {
-    (at == 0 or group[at - 1] <= group[at])
-      and is_next_to_go(roll.meeting.ballots, roll.alike, group[..at], group[at])
+  absentees.size <= roll.most_absent and every at in 0..absentees.size {
+    (at == 0 or absentees[at - 1] <= absentees[at])
+      and is_next_to_go(roll.meeting.ballots, roll.alike, absentees[..at], absentees[at])
   }
 }
 
-// Whether `start` is covered, and so is each group that's tried which goes on from it with someone
+// Whether `start` is covered, and so is each list that's tried which goes on from it with someone
 // before `next`.
 spec fn covers_all_from(roll: Roll, outlook: Outlook, start: [Int], next: Int) -> Bool {
   opaque
 
-  every group: [Int] {
-    if is_tried(roll, group)
-        and start.is_prefix_of(group)
-        and (group.size == start.size or group[start.size] < next) {
-      outlook.covers(roll.meeting, group)
+  every absentees: [Int] {
+    if is_tried(roll, absentees)
+        and start.is_prefix_of(absentees)
+        and (absentees.size == start.size or absentees[start.size] < next) {
+      outlook.covers(roll.meeting, absentees)
     }
   }
 }
 
-proof fn next_in_group(roll: Roll, start: [Int], group: [Int]) {
-  require is_tried(roll, group), start.is_prefix_of(group), start.size < group.size
-  claim start.size < roll.largest
-    and (start.last() else 0) <= group[start.size] < roll.meeting.ballots.size
-  claim is_next_to_go(roll.meeting.ballots, roll.alike, start, group[start.size])
-  claim (start + [group[start.size]]).is_prefix_of(group)
+proof fn next_absentee(roll: Roll, start: [Int], absentees: [Int]) {
+  require is_tried(roll, absentees), start.is_prefix_of(absentees), start.size < absentees.size
+  claim start.size < roll.most_absent
+    and (start.last() else 0) <= absentees[start.size] < roll.meeting.ballots.size
+  claim is_next_to_go(roll.meeting.ballots, roll.alike, start, absentees[start.size])
+  claim (start + [absentees[start.size]]).is_prefix_of(absentees)
 }
 
 proof fn nothing_comes_before(roll: Roll, outlook: Outlook, start: [Int]) {
   require outlook.covers(roll.meeting, start)
 
-  spec next = if start.size >= roll.largest {
+  spec next = if start.size >= roll.most_absent {
     roll.meeting.ballots.size
   } else {
     start.last() else 0
@@ -175,24 +177,34 @@ proof fn one_more_is_covered(
   claim covers_all_from(roll, after, start, person + 1)
 }
 
-// Whether `people` are ballots from `first` on, in order, and lack none that anyone present holds.
-spec fn has_all_present_from(ballots: [Ballot], people: [Int], first: Int) -> Bool {
+// Whether `candidates` are ballots from `first` on, in order, and lack none that anyone present
+// holds.
+spec fn has_all_present_from(ballots: [Ballot], candidates: [Int], first: Int) -> Bool {
   first >= 0
-    and (every at in 0..people.size {
-      first <= people[at] < ballots.size and every earlier in 0..at { people[earlier] < people[at] }
+    and (every at in 0..candidates.size {
+      first <= candidates[at] < ballots.size
+        and every earlier in 0..at { candidates[earlier] < candidates[at] }
     })
     and every person in first..ballots.size {
-      ballots[person].absent == ballots[person].members or people.has(person)
+      ballots[person].absent == ballots[person].members or candidates.has(person)
     }
 }
 
-spec fn first_of(roll: Roll, people: [Int]) -> Int { people.first() else roll.meeting.ballots.size }
+spec fn first_of(roll: Roll, candidates: [Int]) -> Int {
+  candidates.first() else roll.meeting.ballots.size
+}
 
-// No group goes on with someone who is absent already.
-proof fn absent_are_covered(roll: Roll, outlook: Outlook, start: [Int], people: [Int], next: Int) {
+// No list goes on with someone who is absent already.
+proof fn absent_are_covered(
+  roll: Roll,
+  outlook: Outlook,
+  start: [Int],
+  candidates: [Int],
+  next: Int,
+) {
   require covers_all_from(roll, outlook, start, next)
-  require has_all_present_from(roll.meeting.ballots, people, next)
-  claim covers_all_from(roll, outlook, start, first_of(roll, people))
+  require has_all_present_from(roll.meeting.ballots, candidates, next)
+  claim covers_all_from(roll, outlook, start, first_of(roll, candidates))
 }
 
 spec fn vote_alike(ballots: [Ballot], one: [Int], other: [Int]) -> Bool {
@@ -220,43 +232,46 @@ proof fn alike_are_covered_together(meeting: Meeting, outlook: Outlook, one: [In
   }
 }
 
-proof fn sorted_group_is_tried(roll: Roll, group: [Int]) {
-  require roll.is_right(), could_stay_away(roll.meeting, roll.largest, group), group.is_sorted()
-  require every person in group {
-    not has_stand_in(roll.meeting.ballots, roll.alike, group, person)
+proof fn sorted_absentees_are_tried(roll: Roll, absentees: [Int]) {
+  require roll.is_right(),
+    could_stay_away(roll.meeting, roll.most_absent, absentees),
+    absentees.is_sorted()
+  require every person in absentees {
+    not has_stand_in(roll.meeting.ballots, roll.alike, absentees, person)
   }
 
-  claim is_tried(roll, group)
+  claim is_tried(roll, absentees)
 
-  prove every at in 0..group.size {
-    is_next_to_go(roll.meeting.ballots, roll.alike, group[..at], group[at])
+  prove every at in 0..absentees.size {
+    is_next_to_go(roll.meeting.ballots, roll.alike, absentees[..at], absentees[at])
   } by {
-    prove group[at..].count(other => other == group[at]) > 0
-    if roll.alike[group[at]] is some(earlier) {
-      prove group[at..].count(other => other == earlier) == 0
+    prove absentees[at..].count(other => other == absentees[at]) > 0
+    if roll.alike[absentees[at]] is some(earlier) {
+      prove absentees[at..].count(other => other == earlier) == 0
     }
   }
 }
 
 // The heart of it: swapping people for earlier ones with the same ranking changes no vote, and in
-// the end gives a group that's tried, once it's put in order.
-proof fn no_group_is_missed(roll: Roll, outlook: Outlook, group: [Int]) {
+// the end gives a list that's tried, once it's put in order.
+proof fn no_absentees_are_missed(roll: Roll, outlook: Outlook, absentees: [Int]) {
   require roll.is_right(), covers_all_from(roll, outlook, [], roll.meeting.ballots.size)
-  require could_stay_away(roll.meeting, roll.largest, group)
-  decreases group.sum()
-  claim outlook.covers(roll.meeting, group)
+  require could_stay_away(roll.meeting, roll.most_absent, absentees)
+  decreases absentees.sum()
+  claim outlook.covers(roll.meeting, absentees)
 
   ballots = roll.meeting.ballots
-  if group.find_where(person => has_stand_in(ballots, roll.alike, group, person)) is some(at) {
-    if roll.alike[group[at]] is some(earlier) {
-      swapped = group.with_item_at(at, earlier)
-      no_group_is_missed(roll, outlook, swapped)
-      alike_are_covered_together(roll.meeting, outlook, swapped, group)
+  if absentees.find_where(person => has_stand_in(ballots, roll.alike, absentees, person))
+      is some(at) {
+    if roll.alike[absentees[at]] is some(earlier) {
+      swapped = absentees.with_item_at(at, earlier)
+      no_absentees_are_missed(roll, outlook, swapped)
+      alike_are_covered_together(roll.meeting, outlook, swapped, absentees)
     }
   } else {
-    sorted = group.sorted()
-    sorted_group_is_tried(roll, sorted)
-    if sorted.size > 0 { next_in_group(roll, [], sorted) }
-    alike_are_covered_together(roll.meeting, outlook, sorted, group)
+    sorted = absentees.sorted()
+    sorted_absentees_are_tried(roll, sorted)
+    if sorted.size > 0 { next_absentee(roll, [], sorted) }
+    alike_are_covered_together(roll.meeting, outlook, sorted, absentees)
   }
 }

@@ -138,7 +138,8 @@ spec fn are_joined(circles: [Circle], one: Int, other: Int) -> Bool {
   any circle in circles { circle.proposals.has(one) and circle.proposals.has(other) }
 }
 
-spec fn is_linked(groups: Groups, proposal: Int) -> Bool {
-  0 <= proposal < max_proposals
-    and any other in 0..max_proposals { other != proposal and groups[other] == groups[proposal] }
+spec fn is_linked(clusters: Clusters, proposal: Int) -> Bool {
+  0 <= proposal < max_proposals and any other in 0..max_proposals {
+    other != proposal and clusters[other] == clusters[proposal]
+  }
 }

@@ -51,20 +51,20 @@ pub proof fn absent_ranking_is_ignored(
 
 // A challenger with fewer votes than a stated number never displaces the survivor, whoever is
 // absent. The report and a replay use the contest without `[]`, and --absences uses it without each
-// group.
+// list of absentees.
 pub proof fn too_few_votes_never_displace(
   meeting: Meeting,
-  people: [Int],
+  absentees: [Int],
   contest: Contest,
   challenger: Int,
   survivor: Int,
 ) {
-  require meeting.has_contest_without(people, contest),
+  require meeting.has_contest_without(absentees, contest),
     contest.has(challenger),
     contest.has(survivor)
   claim if meeting.majority is :votes(needed) and contest.displaces[challenger][survivor] {
     preferring(meeting.ballots, challenger, survivor)
-        - preferring_among(meeting.ballots, people, challenger, survivor)
+        - preferring_among(meeting.ballots, absentees, challenger, survivor)
       >= needed
   }
 }
