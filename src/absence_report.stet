@@ -1,8 +1,9 @@
 // Writes whose absence would matter, in place of the report.
-import ./absences { Limit, Outlook, can_win_without }
+import ./absences
 import ./contest { is_won_by }
 import ./counting
 import ./meeting { Meeting, are_present }
+import ./outlook { Limit, Outlook, can_win_without, report_agrees }
 import ./report
 
 // The agenda that the report would give for a proposal, with these absent too.
@@ -13,7 +14,7 @@ fn example_without(meeting: Meeting, absentees: [Int], proposal: Int) -> List<In
 
   smaller = meeting.without(absentees)
   contest = smaller.contest()
-  proof absences.report_agrees(meeting, absentees, smaller, contest)
+  proof report_agrees(meeting, absentees, smaller, contest)
   counting.example_for(contest, proposal)
 }
 

@@ -1,70 +1,19 @@
 // Finds the fewest people whose absence would change whether a proposal can win.
 //
-// Absentees are listed by their ballots' numbers. The lists are tried in dictionary order, with two
-// shortcuts: of those who hold one ranking only the first few are tried, and who can win is worked
-// out just once for all the lists that leave every vote with the same result. No list is tried if
-// the margins alone show that none could matter.
+// Lists of absentees are tried in dictionary order, with two shortcuts: of those who hold one
+// ranking only the first few are tried, and who can win is worked out just once for all the lists
+// that leave every vote with the same result. No list is tried if the margins alone show that none
+// could matter.
 import ./contest {
   Contest, Relation, agendas_permitted, can_win, displaces_every_rival, is_one_way, is_permitted,
   max_proposals, no_pairs, strongest_always_wins,
 }
 import ./counting
 import ./majority { Tally, support_never_hurts }
-import ./meeting { Ballot, Meeting, Places, are_present, lacks_just, preferring, preferring_among }
+import ./meeting { Ballot, Meeting, Places, are_present, preferring, preferring_among }
+import ./outlook { Limit, Outlook, can_win_without, changes, contest_decides, could_stay_away }
 
 part proofs/absences, proofs/settled
-
-// How many more people might stay away.
-pub type Limit = Int where 1 <= it <= 3, "expected 1, 2 or 3"
-
-pub data Outlook {
-  winners: List<Int>,           // The proposals that can win now.
-  absentees: List<List<Int>?>,  // For each proposal, the fewest that change that, if any do.
-}
-
-// Whether these are up to `limit` of those present, and would leave somebody.
-pub spec fn could_stay_away(meeting: Meeting, limit: Int, absentees: [Int]) -> Bool {
-  are_present(meeting.ballots, absentees)
-    and absentees.size <= limit
-    and absentees.size < meeting.ballots.sum(ballot => ballot.members - ballot.absent)
-}
-
-// Whether a proposal would win some permitted agenda with these absent too.
-pub spec fn can_win_without(meeting: Meeting, absentees: [Int], proposal: Int) -> Bool {
-  opaque
-
-  any contest: Contest {
-    meeting.has_contest_without(absentees, contest) and can_win(contest, proposal)
-  }
-}
-
-pub spec fn changes(meeting: Meeting, absentees: [Int], proposal: Int) -> Bool {
-  can_win_without(meeting, absentees, proposal) != can_win_without(meeting, [], proposal)
-}
-
-// Whether the winners are right, and the absentees that are given could stay away to that effect.
-pub spec fn Outlook.is_true_of(self, meeting: Meeting, limit: Int) -> Bool {
-  @absentees.size == meeting.proposals.size
-    and (every proposal: Int {
-      @winners.has(proposal) == can_win_without(meeting, [], proposal)
-    })
-    and every proposal in 0..@absentees.size {
-      if @absentees[proposal] is some(absentees) {
-        could_stay_away(meeting, limit, absentees) and changes(meeting, absentees, proposal)
-      }
-    }
-}
-
-// Whether each proposal that these absentees change has been given some, and no more than these.
-pub spec fn Outlook.covers(self, meeting: Meeting, absentees: [Int]) -> Bool {
-  opaque
-
-  every proposal in 0..@absentees.size {
-    if changes(meeting, absentees, proposal) {
-      @absentees[proposal] is some(found) and found.size <= absentees.size
-    }
-  }
-}
 
 // votes[a][b]: how many of those present prefer a to b.
 type Votes = [[Int; max_proposals]; max_proposals]
@@ -181,16 +130,17 @@ fn Roll.is_worth_adding(self, absentees: [Int], person: Int) -> Bool {
 }
 
 // Keeps these absentees for each proposal that they change, unless as few were found earlier.
-fn Outlook.note(edit self, absentees: [Int], winners: [Int]) {
-  claim @winners == old @winners and @absentees.size == (old @absentees).size
-  claim every proposal in 0..@absentees.size {
-    is_noted(old self, self, absentees, winners, proposal)
+fn note(edit outlook: Outlook, absentees: [Int], winners: [Int]) {
+  claim outlook.winners == old outlook.winners
+    and outlook.absentees.size == (old outlook.absentees).size
+  claim every proposal in 0..outlook.absentees.size {
+    is_noted(old outlook, outlook, absentees, winners, proposal)
   }
 
-  for proposal in 0..@absentees.size {
-    if winners.has(proposal) == @winners.has(proposal) { continue }
-    if @absentees[proposal] is some(kept) and kept.size <= absentees.size { continue }
-    @absentees[proposal] = copy absentees
+  for proposal in 0..outlook.absentees.size {
+    if winners.has(proposal) == outlook.winners.has(proposal) { continue }
+    if outlook.absentees[proposal] is some(kept) and kept.size <= absentees.size { continue }
+    outlook.absentees[proposal] = copy absentees
   }
 }
 
@@ -209,7 +159,7 @@ fn try_absentees(roll: Roll, absentees: [Int], edit cache: WinnersCache, edit ou
   winners = cache.get_or_insert_by(contest.displaces, () => counting.possible_winners(contest))
   proof contest_decides(roll.meeting, absentees, contest)
   spec before = outlook
-  outlook.note(absentees, winners)
+  note(edit outlook, absentees, winners)
   proof noting_covers(roll.meeting, roll.most_absent, before, outlook, absentees, winners)
 }
 
@@ -298,17 +248,4 @@ pub fn search(meeting: Meeting, limit: Limit) -> Outlook {
   }
 
   outlook
-}
-
-// The fewest people whose absence changes who can win, or none if it stays the same.
-pub fn Outlook.fewest(self) -> Int? {
-  claim every found in @absentees {
-    if found is some(absentees) { result is some(fewest) and fewest <= absentees.size }
-  }
-
-  claim if result is some(fewest) {
-    any found in @absentees { found is some(absentees) and absentees.size == fewest }
-  }
-
-  @absentees.filter_map(absentees => absentees?.size).min()
 }

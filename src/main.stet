@@ -5,9 +5,9 @@ import cli
 import io
 import system
 import ./absence_report
-import ./absences { Limit }
 import ./apologies
 import ./meeting_file
+import ./outlook { Limit }
 import ./replay
 import ./report
 

@@ -35,28 +35,6 @@ spec fn is_cache_right(meeting: Meeting, cache: WinnersCache) -> Bool {
   }
 }
 
-// A list of absentees leaves just one contest.
-proof fn contest_decides(meeting: Meeting, absentees: [Int], contest: Contest) {
-  require meeting.has_contest_without(absentees, contest)
-  claim every proposal: Int {
-    can_win_without(meeting, absentees, proposal) == can_win(contest, proposal)
-  }
-
-  prove every other: Contest {
-    if meeting.has_contest_without(absentees, other) { other == contest }
-  }
-}
-
-// So what's found of some absentees is what the report finds, once they have been marked absent.
-pub proof fn report_agrees(meeting: Meeting, absentees: [Int], after: Meeting, contest: Contest) {
-  require lacks_just(meeting, absentees, after), after.has_contest_without([], contest)
-  claim every proposal: Int {
-    can_win_without(meeting, absentees, proposal) == can_win(contest, proposal)
-  }
-
-  contest_decides(meeting, absentees, contest)
-}
-
 spec fn is_noted(
   before: Outlook,
   after: Outlook,
