@@ -1,14 +1,6 @@
 // Why the search misses no list of absentees, for all its shortcuts.
 part of absences
 
-spec fn are_votes_of(meeting: Meeting, votes: Votes) -> Bool {
-  every better in 0..meeting.proposals.size {
-    every worse in 0..meeting.proposals.size {
-      votes[better][worse] == preferring(meeting.ballots, better, worse)
-    }
-  }
-}
-
 spec fn are_alike(ballots: [Ballot], alike: [Int?]) -> Bool {
   alike.size == ballots.size and every person in 0..ballots.size {
     if alike[person] is some(earlier) {
@@ -17,11 +9,9 @@ spec fn are_alike(ballots: [Ballot], alike: [Int?]) -> Bool {
   }
 }
 
-spec fn Roll.is_right(self) -> Bool {
-  @members == @meeting.ballots.sum(ballot => ballot.members)
-    and are_votes_of(@meeting, @votes)
-    and are_alike(@meeting.ballots, @alike)
-    and @most_absent < @meeting.ballots.sum(ballot => ballot.members - ballot.absent)
+spec fn Plan.is_right(self) -> Bool {
+  are_alike(@meeting().ballots, @alike)
+    and @most_absent < @meeting().ballots.sum(ballot => ballot.members - ballot.absent)
 }
 
 spec fn is_cache_right(meeting: Meeting, cache: WinnersCache) -> Bool {
@@ -97,62 +87,62 @@ spec fn is_next_to_go(ballots: [Ballot], alike: [Int?], absentees: [Int], person
 }
 
 // Whether the search comes to this list of absentees.
-spec fn is_tried(roll: Roll, absentees: [Int]) -> Bool {
+spec fn is_tried(plan: Plan, absentees: [Int]) -> Bool {
   opaque
 
-  absentees.size <= roll.most_absent and every at in 0..absentees.size {
+  absentees.size <= plan.most_absent and every at in 0..absentees.size {
     (at == 0 or absentees[at - 1] <= absentees[at])
-      and is_next_to_go(roll.meeting.ballots, roll.alike, absentees[..at], absentees[at])
+      and is_next_to_go(plan.meeting().ballots, plan.alike, absentees[..at], absentees[at])
   }
 }
 
 // Whether `start` is covered, and so is each list that's tried which goes on from it with someone
 // before `next`.
-spec fn covers_all_from(roll: Roll, outlook: Outlook, start: [Int], next: Int) -> Bool {
+spec fn covers_all_from(plan: Plan, outlook: Outlook, start: [Int], next: Int) -> Bool {
   opaque
 
   every absentees: [Int] {
-    if is_tried(roll, absentees)
+    if is_tried(plan, absentees)
         and start.is_prefix_of(absentees)
         and (absentees.size == start.size or absentees[start.size] < next) {
-      outlook.covers(roll.meeting, absentees)
+      outlook.covers(plan.meeting(), absentees)
     }
   }
 }
 
-proof fn next_absentee(roll: Roll, start: [Int], absentees: [Int]) {
-  require is_tried(roll, absentees), start.is_prefix_of(absentees), start.size < absentees.size
-  claim start.size < roll.most_absent
-    and (start.last() else 0) <= absentees[start.size] < roll.meeting.ballots.size
-  claim is_next_to_go(roll.meeting.ballots, roll.alike, start, absentees[start.size])
+proof fn next_absentee(plan: Plan, start: [Int], absentees: [Int]) {
+  require is_tried(plan, absentees), start.is_prefix_of(absentees), start.size < absentees.size
+  claim start.size < plan.most_absent
+    and (start.last() else 0) <= absentees[start.size] < plan.meeting().ballots.size
+  claim is_next_to_go(plan.meeting().ballots, plan.alike, start, absentees[start.size])
   claim (start + [absentees[start.size]]).is_prefix_of(absentees)
 }
 
-proof fn nothing_comes_before(roll: Roll, outlook: Outlook, start: [Int]) {
-  require outlook.covers(roll.meeting, start)
+proof fn nothing_comes_before(plan: Plan, outlook: Outlook, start: [Int]) {
+  require outlook.covers(plan.meeting(), start)
 
-  spec next = if start.size >= roll.most_absent {
-    roll.meeting.ballots.size
+  spec next = if start.size >= plan.most_absent {
+    plan.meeting().ballots.size
   } else {
     start.last() else 0
   }
 
-  claim covers_all_from(roll, outlook, start, next)
+  claim covers_all_from(plan, outlook, start, next)
 }
 
 proof fn one_more_is_covered(
-  roll: Roll,
+  plan: Plan,
   before: Outlook,
   after: Outlook,
   start: [Int],
   person: Int,
 ) {
-  require covers_all_from(roll, before, start, person), loses_nothing(roll.meeting, before, after)
-  require if is_next_to_go(roll.meeting.ballots, roll.alike, start, person) {
-    covers_all_from(roll, after, start + [person], roll.meeting.ballots.size)
+  require covers_all_from(plan, before, start, person), loses_nothing(plan.meeting(), before, after)
+  require if is_next_to_go(plan.meeting().ballots, plan.alike, start, person) {
+    covers_all_from(plan, after, start + [person], plan.meeting().ballots.size)
   }
 
-  claim covers_all_from(roll, after, start, person + 1)
+  claim covers_all_from(plan, after, start, person + 1)
 }
 
 // Whether `candidates` are ballots from `first` on, in order, and lack none that anyone present
@@ -168,21 +158,21 @@ spec fn has_all_present_from(ballots: [Ballot], candidates: [Int], first: Int) -
     }
 }
 
-spec fn first_of(roll: Roll, candidates: [Int]) -> Int {
-  candidates.first() else roll.meeting.ballots.size
+spec fn first_of(plan: Plan, candidates: [Int]) -> Int {
+  candidates.first() else plan.meeting().ballots.size
 }
 
 // No list goes on with someone who is absent already.
 proof fn absent_are_covered(
-  roll: Roll,
+  plan: Plan,
   outlook: Outlook,
   start: [Int],
   candidates: [Int],
   next: Int,
 ) {
-  require covers_all_from(roll, outlook, start, next)
-  require has_all_present_from(roll.meeting.ballots, candidates, next)
-  claim covers_all_from(roll, outlook, start, first_of(roll, candidates))
+  require covers_all_from(plan, outlook, start, next)
+  require has_all_present_from(plan.meeting().ballots, candidates, next)
+  claim covers_all_from(plan, outlook, start, first_of(plan, candidates))
 }
 
 spec fn vote_alike(ballots: [Ballot], one: [Int], other: [Int]) -> Bool {
@@ -210,21 +200,21 @@ proof fn alike_are_covered_together(meeting: Meeting, outlook: Outlook, one: [In
   }
 }
 
-proof fn sorted_absentees_are_tried(roll: Roll, absentees: [Int]) {
-  require roll.is_right(),
-    could_stay_away(roll.meeting, roll.most_absent, absentees),
+proof fn sorted_absentees_are_tried(plan: Plan, absentees: [Int]) {
+  require plan.is_right(),
+    could_stay_away(plan.meeting(), plan.most_absent, absentees),
     absentees.is_sorted()
   require every person in absentees {
-    not has_stand_in(roll.meeting.ballots, roll.alike, absentees, person)
+    not has_stand_in(plan.meeting().ballots, plan.alike, absentees, person)
   }
 
-  claim is_tried(roll, absentees)
+  claim is_tried(plan, absentees)
 
   prove every at in 0..absentees.size {
-    is_next_to_go(roll.meeting.ballots, roll.alike, absentees[..at], absentees[at])
+    is_next_to_go(plan.meeting().ballots, plan.alike, absentees[..at], absentees[at])
   } by {
     prove absentees[at..].count(other => other == absentees[at]) > 0
-    if roll.alike[absentees[at]] is some(earlier) {
+    if plan.alike[absentees[at]] is some(earlier) {
       prove absentees[at..].count(other => other == earlier) == 0
     }
   }
@@ -232,24 +222,24 @@ proof fn sorted_absentees_are_tried(roll: Roll, absentees: [Int]) {
 
 // The heart of it: swapping people for earlier ones with the same ranking changes no vote, and in
 // the end gives a list that's tried, once it's put in order.
-proof fn no_absentees_are_missed(roll: Roll, outlook: Outlook, absentees: [Int]) {
-  require roll.is_right(), covers_all_from(roll, outlook, [], roll.meeting.ballots.size)
-  require could_stay_away(roll.meeting, roll.most_absent, absentees)
+proof fn no_absentees_are_missed(plan: Plan, outlook: Outlook, absentees: [Int]) {
+  require plan.is_right(), covers_all_from(plan, outlook, [], plan.meeting().ballots.size)
+  require could_stay_away(plan.meeting(), plan.most_absent, absentees)
   decreases absentees.sum()
-  claim outlook.covers(roll.meeting, absentees)
+  claim outlook.covers(plan.meeting(), absentees)
 
-  ballots = roll.meeting.ballots
-  if absentees.find_where(person => has_stand_in(ballots, roll.alike, absentees, person))
+  ballots = plan.meeting().ballots
+  if absentees.find_where(person => has_stand_in(ballots, plan.alike, absentees, person))
       is some(at) {
-    if roll.alike[absentees[at]] is some(earlier) {
+    if plan.alike[absentees[at]] is some(earlier) {
       swapped = absentees.with_item_at(at, earlier)
-      no_absentees_are_missed(roll, outlook, swapped)
-      alike_are_covered_together(roll.meeting, outlook, swapped, absentees)
+      no_absentees_are_missed(plan, outlook, swapped)
+      alike_are_covered_together(plan.meeting(), outlook, swapped, absentees)
     }
   } else {
     sorted = absentees.sorted()
-    sorted_absentees_are_tried(roll, sorted)
-    if sorted.size > 0 { next_absentee(roll, [], sorted) }
-    alike_are_covered_together(roll.meeting, outlook, sorted, absentees)
+    sorted_absentees_are_tried(plan, sorted)
+    if sorted.size > 0 { next_absentee(plan, [], sorted) }
+    alike_are_covered_together(plan.meeting(), outlook, sorted, absentees)
   }
 }

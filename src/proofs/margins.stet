@@ -1,5 +1,5 @@
 // Why no absences need be tried when the margins are wide enough.
-part of absences
+part of margins
 
 // Whether a vote has the same result whoever stays away.
 spec fn never_turns(meeting: Meeting, limit: Int, challenger: Int, survivor: Int) -> Bool {
@@ -51,36 +51,37 @@ proof fn absentees_are_within_side(ballots: [Ballot], absentees: [Int], better: 
 }
 
 // Any absentees leave a vote between the worst and the best that the challenger could get.
-proof fn margin_is_enough(roll: Roll, challenger: Int, survivor: Int) {
-  require roll.is_right(), roll.most_absent >= 0
-  require 0 <= challenger < roll.meeting.proposals.size, 0 <= survivor < roll.meeting.proposals.size
+proof fn margin_is_enough(meeting: Meeting, limit: Int, challenger: Int, survivor: Int) {
+  require limit >= 0
+  require 0 <= challenger < meeting.proposals.size, 0 <= survivor < meeting.proposals.size
 
-  spec (ballots, rule) = (roll.meeting.ballots, roll.meeting.majority)
+  spec (ballots, rule) = (meeting.ballots, meeting.majority)
+  spec members = ballots.sum(ballot => ballot.members)
   spec in_favor = preferring(ballots, challenger, survivor)
   spec against = preferring(ballots, survivor, challenger)
-  spec least_for = in_favor - min(in_favor, roll.most_absent)
-  spec least_against = against - min(against, roll.most_absent)
+  spec least_for = in_favor - min(in_favor, limit)
+  spec least_against = against - min(against, limit)
 
-  require rule.is_reached(least_for, against, roll.members)
-    == rule.is_reached(in_favor, least_against, roll.members)
+  require rule.is_reached(least_for, against, members)
+    == rule.is_reached(in_favor, least_against, members)
 
-  claim never_turns(roll.meeting, roll.most_absent, challenger, survivor)
+  claim never_turns(meeting, limit, challenger, survivor)
 
   prove every absentees: [Int] {
-    if are_present(ballots, absentees) and absentees.size <= roll.most_absent {
-      roll.meeting.displaces_without(absentees, challenger, survivor)
-        == rule.is_reached(least_for, against, roll.members)
+    if are_present(ballots, absentees) and absentees.size <= limit {
+      meeting.displaces_without(absentees, challenger, survivor)
+        == rule.is_reached(least_for, against, members)
     }
   } by {
-    if are_present(ballots, absentees) and absentees.size <= roll.most_absent {
+    if are_present(ballots, absentees) and absentees.size <= limit {
       absentees_are_within_side(ballots, absentees, challenger, survivor)
       absentees_are_within_side(ballots, absentees, survivor, challenger)
       yes = in_favor - preferring_among(ballots, absentees, challenger, survivor)
       no = against - preferring_among(ballots, absentees, survivor, challenger)
 
       // If the worst carries then so does this, and if this carries then so does the best.
-      support_never_hurts(rule, least_for, against, yes, no, roll.members)
-      support_never_hurts(rule, yes, no, in_favor, least_against, roll.members)
+      support_never_hurts(rule, least_for, against, yes, no, members)
+      support_never_hurts(rule, yes, no, in_favor, least_against, members)
     }
   }
 }
@@ -158,24 +159,18 @@ proof fn winners_never_change(
   }
 }
 
-proof fn no_change_is_covered(
-  meeting: Meeting,
-  limit: Int,
-  most_absent: Int,
-  contest: Contest,
-  outlook: Outlook,
-) {
+proof fn margins_decide(meeting: Meeting, limit: Int, contest: Contest) {
   require meeting.has_contest_without([], contest), is_one_way(contest)
-  require no_vote_turns(meeting, most_absent) or has_lasting_leader(meeting, most_absent, contest)
-  require most_absent
-    == min(limit, meeting.ballots.sum(ballot => ballot.members - ballot.absent) - 1)
-  claim every absentees: [Int] {
-    if could_stay_away(meeting, limit, absentees) { outlook.covers(meeting, absentees) }
+  require no_vote_turns(meeting, limit) or has_lasting_leader(meeting, limit, contest)
+  claim changes_nothing(meeting, limit)
+
+  prove every absentees: [Int] {
+    every proposal: Int {
+      if could_stay_away(meeting, limit, absentees) { not changes(meeting, absentees, proposal) }
+    }
   } by {
     if could_stay_away(meeting, limit, absentees) {
-      prove every proposal: Int { not changes(meeting, absentees, proposal) } by {
-        winners_never_change(meeting, most_absent, contest, absentees, proposal)
-      }
+      winners_never_change(meeting, limit, contest, absentees, proposal)
     }
   }
 }
