@@ -1,8 +1,8 @@
 // Reads who is known to be absent.
 import unicode
 import ./meeting { Meeting }
-import ./phrases { folded, key_of }
 import ./problem { Problem }
+import ./spellings { is_keyword, key_of }
 
 // The ballot for each name's key, and for each line with a shared ranking.
 type Roster { by_name: Map<Text, Int> = Map(), by_line: Map<Int, Int> = Map() }
@@ -10,7 +10,7 @@ type Roster { by_name: Map<Text, Int> = Map(), by_line: Map<Int, Int> = Map() }
 // Finds the ballot that "Ann" or "line:8" stands for.
 fn find_person(roster: Roster, who: Str) -> Int {
   // A name in the file ends at the first colon, so none can be taken for a line.
-  if who.cut(':') is (label, some(number)) and folded(label) == "line" {
+  if who.cut(':') is (label, some(number)) and is_keyword(label, "line") {
     line = unicode.trim(number).parse_digits(10) else fail Problem.no_shared_ranking(who)
     return roster.by_line.get(line) else fail Problem.no_shared_ranking(who)
   }

@@ -29,7 +29,6 @@ pub type Majority =
   | votes(VoteCount)  // At least this many in favor, however many abstain or are absent.
 
 pub const over_half = Share { bound: :more_than, numerator: 1, denominator: 2, base: :votes_cast }
-pub const simple = Majority.share(over_half)
 
 // Whether half falls short of a share, and everyone together meets it.
 pub fn is_majority(bound: Bound, numerator: Int, denominator: Int) -> Bool {

@@ -3,6 +3,7 @@ fn two_thirds(bound: Bound, base: Base) -> Majority {
 }
 
 test "a simple majority is more for than against" {
+  simple = Majority.share(over_half)
   expect simple.is_met(Tally { in_favor: 1, against: 0, members: 9 })
   expect not simple.is_met(Tally { in_favor: 4, against: 4, members: 9 })
 }
@@ -55,6 +56,16 @@ test "a tie or a minority keeps the survivor, even if it has the number of votes
   expect rule.is_met(Tally { in_favor: 3, against: 2, members: 8 })
   expect not rule.is_met(Tally { in_favor: 4, against: 4, members: 8 })
   expect not rule.is_met(Tally { in_favor: 3, against: 5, members: 8 })
+}
+
+test "a share is stated with its bound and its base" {
+  expect Share { ..over_half, base: :all_members }.describe() == "more than 1/2 of all members"
+  expect Share { bound: :at_least, numerator: 2, denominator: 3, base: :votes_cast }.describe()
+    == "at least 2/3 of the votes cast"
+  expect Share { bound: :at_least, numerator: 100, denominator: 100, base: :votes_cast }.describe()
+    == "at least 100% of the votes cast"
+  expect Share { bound: :more_than, numerator: 60, denominator: 100, base: :all_members }.describe()
+    == "more than 60% of all members"
 }
 
 test "a number of votes is stated in the singular, or with commas" {

@@ -7,7 +7,8 @@ fn ballot(members: Members, places: [Int]) -> Ballot {
 }
 
 fn meeting_of(ballots: [Ballot]) -> Meeting {
-  Meeting { proposals: ["A", "B", "C"], majority: majority.simple, ballots, precedes: no_pairs }
+  simple = Majority.share(majority.over_half)
+  Meeting { proposals: ["A", "B", "C"], majority: simple, ballots, precedes: no_pairs }
 }
 
 test "members vote as they ranked, and abstain on a tie" {

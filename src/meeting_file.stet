@@ -5,9 +5,11 @@ import ./contest {
   Relation, keeps_order, lists_each_once, max_proposals, no_pairs, permits_an_agenda,
 }
 import ./majority { Majority, Members }
+import ./majority_phrase { read_majority }
 import ./meeting { Ballot, Meeting, Names }
-import ./phrases { Proposals }
 import ./problem { Problem }
+import ./proposals { Proposals }
+import ./spellings { key_of, read_name }
 
 part proofs/meeting_file
 
@@ -90,13 +92,13 @@ fn Draft.add_line(edit self, line_number: Int, bytes: [u8]) {
     }
     ["majority"] => {
       if @majority is not none { fail Problem.repeated_line("majority") }
-      @majority = phrases.read_majority(value)
+      @majority = read_majority(value)
       @majority_line = line_number
     }
     ["order"] => @add_order(value)
     ["member", ..] => {
-      name = phrases.read_name(unicode.words(label)[1..].join(" "))
-      if not @member_keys.add(phrases.key_of(name)) { fail Problem.repeated_member(name) }
+      name = read_name(unicode.words(label)[1..].join(" "))
+      if not @member_keys.add(key_of(name)) { fail Problem.repeated_member(name) }
       @add_ballot(line_number, name, 1, value)
     }
     [count, "member" | "members"] => {

@@ -1,8 +1,8 @@
 // Plays one agenda through, vote by vote, so that anyone can check an example.
 import ./contest { Contest, is_permitted, lists_each_once }
 import ./meeting { Meeting }
-import ./phrases { Proposals }
 import ./problem { Problem }
+import ./proposals { Proposals }
 
 // Refuses just the agendas that the counts leave out.
 fn check_order(contest: Contest, names: [Text], agenda: [Int]) {

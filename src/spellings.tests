@@ -2,7 +2,7 @@
 import random
 import ./apologies
 import ./meeting_file { Mistake }
-import ./phrases { Proposals }
+import ./proposals { Proposals }
 import ./replay
 
 // Each row has the ways to write one letter, with spaces between them. No two rows are one letter.

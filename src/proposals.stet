@@ -1,63 +1,9 @@
-// Reads the parts of a line: names, rankings, agendas, orders and majorities.
+// Reads the proposals, and the lists that are made of them: rankings, agendas and orders.
 import unicode
 import ./contest { lists_each_once, max_proposals }
-import ./majority { Base, Bound, Majority, Share, VoteCount, is_majority }
 import ./meeting { Names }
 import ./problem { Problem }
-
-// Leaves one space between words, and none at the ends.
-fn tidy(text: Str) -> Text { unicode.words(text).join(" ") }
-
-// Two texts fold to the same if they differ only in case, spacing or characters that aren't drawn.
-pub fn folded(text: Str) -> Text {
-  var visible = ""
-  for c in text.chars {
-    if not unicode.is_default_ignorable(c) { visible.push_char(c) }
-  }
-
-  unicode.name_key(tidy(visible))
-}
-
-const dot_above = '\u{307}'
-
-// Whether a name is the same without this mark on this letter. İ folds to an i with a dot above.
-fn is_optional_mark(letter: Char, mark: Char) -> Bool {
-  if mark is not '\u{300}'..='\u{36f}' { return false }
-  if letter == 'i' { return mark == dot_above }
-  unicode.is_letter(letter) and unicode.script(letter) == :greek
-}
-
-// Whether NFD puts this between a letter and the accents above it, as it does a dot below.
-fn comes_before_accents(c: Char) -> Bool {
-  unicode.category(c) == :nonspacing_mark and unicode.nfd("{dot_above}{c}").ends_with("{dot_above}")
-}
-
-// Two names are one if they have the same key. Beyond folding, it has one i for Turkish's dotted
-// and dotless, one apostrophe, and no accents on Greek letters.
-pub fn key_of(name: Str) -> Text {
-  plain = folded(name)
-  if plain.is_ascii() { return plain }
-
-  var key = "", letter = ' '
-  for c in unicode.nfd(plain).chars {
-    if is_optional_mark(letter, c) { continue }
-    kept = match c {
-      'ı' => 'i'
-      '‘' | '’' => '\''
-      else => c
-    }
-
-    key.push_char(kept)
-    if not comes_before_accents(kept) { letter = kept }
-  }
-
-  key
-}
-
-pub fn read_name(text: Str) -> Text {
-  if folded(text).is_empty() { fail Problem.blank_name }
-  tidy(text)
-}
+import ./spellings { key_of, read_name }
 
 fn is_before(word: Str) -> Bool { word.equals_no_case_ascii("before") }
 
@@ -164,40 +110,4 @@ pub fn Proposals.read_order(self, text: Str) -> List<(Int, Int)> {
   }
 
   pairs
-}
-
-// Reads "2/3" or "60%", with or without spaces beside the sign.
-fn read_share(text: Str) -> (Int, Int)? {
-  if text.strip_suffix("%") is some(percent) { return (try percent.trim().to_int(), 100) }
-  (numerator, denominator) = text.cut('/')
-  (try numerator.trim().to_int(), try (try denominator).trim().to_int())
-}
-
-// Reads the "5" or "at least 5" that comes before "votes".
-fn read_vote_count(text: Str) -> VoteCount? {
-  VoteCount.of(try text.trim_prefix("at least ").parse_digits(10))
-}
-
-// Reads a number of votes, "simple", or a share with an optional bound before it and an optional
-// base after it.
-pub fn read_majority(text: Str) -> Majority {
-  phrase = tidy(text).lower_ascii()
-  (amount, base_words) = phrase.cut_text(" of ")
-  base: Base = match base_words else "votes cast" {
-    "votes cast" | "the votes cast" => :votes_cast
-    "members" | "all members" => :all_members
-    else => fail Problem.bad_majority
-  }
-
-  if amount.cut_last(' ') is (count, some("vote" | "votes")) {
-    if base_words is not none { fail Problem.bad_vote_count }
-    return :votes(read_vote_count(count) else fail Problem.bad_vote_count)
-  }
-
-  if amount == "simple" { return :share(Share { ..majority.over_half, base }) }
-  bound: Bound = if amount.starts_with("more than ") { :more_than } else { :at_least }
-  share = amount.trim_prefix("{bound.words} ")
-  (numerator, denominator) = read_share(share) else fail Problem.bad_majority
-  if not is_majority(bound, numerator, denominator) { fail Problem.not_a_majority }
-  :share(Share { bound, numerator, denominator, base })
 }
