@@ -16,11 +16,13 @@ part proofs/meeting_file
 // `line` is none if something is missing from the file as a whole.
 pub data Mistake { line: Int?, problem: Problem }
 
+// The line is kept because a number of votes can only be checked once all the members are known.
+type MajorityLine { line: Int, rule: Majority }
+
 // What the lines so far have said.
 type Draft {
   proposals: Proposals? = none,
-  majority: Majority? = none,
-  majority_line: Int? = none,
+  majority: MajorityLine? = none,
   precedes: Relation = no_pairs,
   ballots: List<Ballot> = [],
   members: Members = 0,
@@ -92,8 +94,7 @@ fn Draft.add_line(edit self, line_number: Int, bytes: [u8]) {
     }
     ["majority"] => {
       if @majority is not none { fail Problem.repeated_line("majority") }
-      @majority = read_majority(value)
-      @majority_line = line_number
+      @majority = MajorityLine { line: line_number, rule: read_majority(value) }
     }
     ["order"] => @add_order(value)
     ["member", ..] => {
@@ -110,13 +111,29 @@ fn Draft.add_line(edit self, line_number: Int, bytes: [u8]) {
   }
 }
 
+// Makes the checks that need the whole file.
 fn Draft.finish(take self) -> Meeting {
   claim if succeeds { permits_an_agenda(result.proposals.size, result.precedes) }
+  claim if succeeds {
+    result.majority.is_within_reach(result.ballots.sum(ballot => ballot.members))
+  }
 
-  proposals = @proposals else fail Problem.missing_line("proposals")
-  rule = @majority else fail Problem.missing_line("majority")
-  if @ballots.is_empty() { fail Problem.no_rankings }
-  Meeting { proposals: proposals.names, majority: rule, ballots: @ballots, precedes: @precedes }
+  proposals = @proposals else fail Mistake { line: none, problem: :missing_line("proposals") }
+  stated = @majority else fail Mistake { line: none, problem: :missing_line("majority") }
+  if @ballots.is_empty() { fail Mistake { line: none, problem: :no_rankings } }
+
+  meeting = Meeting {
+    proposals: proposals.names,
+    majority: stated.rule,
+    ballots: @ballots,
+    precedes: @precedes,
+  }
+
+  if meeting.majority is :votes(needed) and needed > meeting.members() {
+    fail Mistake { line: stated.line, problem: :too_many_votes(needed, meeting.members()) }
+  }
+
+  meeting
 }
 
 pub fn read(file: [u8]) -> Meeting {
@@ -132,13 +149,5 @@ pub fn read(file: [u8]) -> Meeting {
     draft.add_line(line, bytes) catch problem { fail Mistake { line, problem } }
   }
 
-  majority_line = draft.majority_line
-  meeting = draft.finish() catch problem { fail Mistake { line: none, problem } }
-
-  // This has to wait until now, since rankings may come after the majority.
-  if meeting.majority is :votes(needed) and needed > meeting.members() {
-    fail Mistake { line: majority_line, problem: :too_many_votes(needed, meeting.members()) }
-  }
-
-  meeting
+  draft.finish()
 }
