@@ -4,7 +4,7 @@ import ./contest { is_won_by }
 import ./counting
 import ./meeting { Meeting, are_present }
 import ./outlook { Limit, Outlook, can_win_without, report_agrees }
-import ./report
+import ./wording { example_line, ground_rules, list_names, list_people }
 
 // The agenda that the report would give for a proposal, with these absent too.
 fn example_without(meeting: Meeting, absentees: [Int], proposal: Int) -> List<Int> {
@@ -22,15 +22,15 @@ fn entry(meeting: Meeting, outlook: Outlook, proposal: Int, absentees: [Int]) ->
   proved require are_present(meeting.ballots, absentees)
   proved require outlook.winners.has(proposal) != can_win_without(meeting, absentees, proposal)
 
-  (name, people) = (meeting.proposals[proposal], meeting.list_people(absentees))
+  (name, people) = (meeting.proposals[proposal], list_people(meeting, absentees))
   if outlook.winners.has(proposal) { return "{name} couldn't win without {people}\n" }
   agenda = example_without(meeting, absentees, proposal)
-  "{name} could win without {people}\n{report.example_line(meeting, proposal, agenda)}"
+  "{name} could win without {people}\n{example_line(meeting, proposal, agenda)}"
 }
 
 pub fn write(meeting: Meeting, limit: Limit) -> Text {
   outlook = absences.search(meeting, limit)
-  rules = "{report.ground_rules(meeting)}Can win now: {meeting.list_names(outlook.winners)}\n"
+  rules = "{ground_rules(meeting)}Can win now: {list_names(meeting, outlook.winners)}\n"
   fewest =
     outlook.fewest() else return "Who can win is the same with up to {limit} absent.\n\n{rules}"
 

@@ -2,6 +2,7 @@
 import ./apologies
 import ./model { Group, Rule, letters, names, random_group }
 import ./replay
+import ./report
 import ./samples { enter }
 
 fn expected_output(group: Group, limit: Int) -> Text {

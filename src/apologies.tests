@@ -1,4 +1,5 @@
 import ./meeting_file
+import ./wording { absent_line }
 
 const file = """
   proposals: A, B
@@ -15,7 +16,7 @@ const file = """
 fn absent(apologies: [Text]) -> Text {
   var meeting = meeting_file.read(file)
   record(edit meeting, apologies) catch problem { return problem.message() }
-  meeting.absent_line()
+  absent_line(meeting)
 }
 
 test "people are listed in the file's order and spelling" {

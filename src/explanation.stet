@@ -7,6 +7,7 @@ import ./contest {
 }
 import ./counting { Outcome }
 import ./meeting { Meeting }
+import ./wording { list_names }
 
 // One step of a circle.
 fn step(meeting: Meeting, contest: Contest, first: Int, second: Int) -> Text {
@@ -29,7 +30,7 @@ fn describe(meeting: Meeting, contest: Contest, circle: Circle) -> Text {
 
   // A standoff's step back would only repeat its first.
   steps = if circle.kind == :standoff { 1 } else { circle.proposals.size }
-  var text = "  {title}: {meeting.list_names(circle.proposals)}\n"
+  var text = "  {title}: {list_names(meeting, circle.proposals)}\n"
   for at, proposal in circle.proposals[..steps] {
     text.add(step(meeting, contest, proposal, circle.proposals[(at + 1) % circle.proposals.size]))
   }

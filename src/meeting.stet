@@ -22,9 +22,6 @@ pub fn Ballot.present(self) -> Members { @members - @absent }
 
 pub fn Ballot.prefers(self, better: Int, worse: Int) -> Bool { @places[better] < @places[worse] }
 
-// How one of its members is listed.
-fn Ballot.who(self) -> Text { @name else "line:{@line}" }
-
 pub data Meeting { proposals: Names, majority: Majority, ballots: List<Ballot>, precedes: Relation }
 
 // How many of those present prefer one proposal to another.
@@ -97,22 +94,6 @@ spec fn favors_the_preferred(ballots: [Ballot], displaces: Relation) -> Bool {
 
 // The proposals' numbers, in the order that they were entered.
 pub fn Meeting.numbers(self) -> List<Int> { List.filled_by(@proposals.size, proposal => proposal) }
-
-pub fn Meeting.list_names(self, proposals: [Int]) -> Text {
-  proposals.map(proposal => @proposals[proposal]).join(", ")
-}
-
-// A person is known by the number of their ballot, since those who share one are all alike.
-pub fn Meeting.list_people(self, people: [Int]) -> Text {
-  people.map(person => @ballots[person].who()).join("; ")
-}
-
-// The line that lists who is absent, or nothing if everyone is present.
-pub fn Meeting.absent_line(self) -> Text {
-  var absentees = List<Int>()
-  for person, ballot in @ballots { absentees.grow_by(ballot.absent, person) }
-  if absentees.is_empty() { "" } else { "Absent: {@list_people(absentees)}\n" }
-}
 
 // Those who are absent are members too.
 pub fn Meeting.members(self) -> Int { @ballots.sum(ballot => ballot.members) }

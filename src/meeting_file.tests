@@ -219,10 +219,3 @@ test "a damaged file is refused, or else permits an agenda" (position: u16, new_
   meeting = read(file) catch _ { return }
   expect counting.count(meeting.contest()).agendas > 0
 }
-
-test "people are listed by name as the file spells it, or else by line" {
-  var meeting = read(every_kind_of_line)
-  expect meeting.absent_line() == ""
-  for person in [1, 0, 1] { meeting.mark_absent(person) }
-  expect meeting.absent_line() == "Absent: Ann Lee; line:7; line:7\n"
-}

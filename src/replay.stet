@@ -3,6 +3,7 @@ import ./contest { Contest, is_permitted, lists_each_once }
 import ./meeting { Meeting }
 import ./problem { Problem }
 import ./proposals { Proposals }
+import ./wording { absent_line, majority_line }
 
 // Refuses just the agendas that the counts leave out.
 fn check_order(contest: Contest, names: [Text], agenda: [Int]) {
@@ -21,8 +22,7 @@ fn minutes_of(meeting: Meeting, contest: Contest, agenda: [Int]) -> Text {
 
   names = meeting.proposals
   survivors = contest.replay(agenda)
-  var minutes = meeting.absent_line()
-  minutes.add("To displace the survivor: {meeting.majority.describe(meeting.members())}\n\n")
+  var minutes = "{absent_line(meeting)}{majority_line(meeting)}\n"
   minutes.add("{names[agenda[0]]} opens.\n")
   for at in 1..agenda.size {
     (survivor, challenger) = (survivors[at - 1], agenda[at])

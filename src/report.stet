@@ -4,6 +4,7 @@ import ./contest { permits_an_agenda }
 import ./counting { Outcome }
 import ./explanation
 import ./meeting { Meeting }
+import ./wording { example_line, ground_rules }
 
 fn verdict(meeting: Meeting, outcome: Outcome) -> Text {
   if outcome.certain_winner() is some(winner) {
@@ -12,21 +13,6 @@ fn verdict(meeting: Meeting, outcome: Outcome) -> Text {
   }
 
   "The agenda decides: {outcome.winners.size} proposals can win, depending on the order.\n"
-}
-
-// Repeats what was entered, so that the report can be read without the file.
-pub fn ground_rules(meeting: Meeting) -> Text {
-  var text = "Members: {meeting.members().with_commas()}\n"
-  text.add(meeting.absent_line())
-  text.add("To displace the survivor: {meeting.majority.describe(meeting.members())}\n")
-  for earlier, name in meeting.proposals {
-    later = meeting.numbers().filter(proposal => meeting.precedes[earlier][proposal])
-    if not later.is_empty() {
-      text.add("Required order: {name} before {meeting.list_names(later)}\n")
-    }
-  }
-
-  text
 }
 
 // A percentage that's never rounded to none or to all, since those would mean more than they say.
@@ -55,10 +41,6 @@ fn counts(meeting: Meeting, outcome: Outcome) -> Text {
 
   rows.push(["All permitted", outcome.agendas.with_commas()])
   unicode.format_table(rows, [:left, :right, :right])
-}
-
-pub fn example_line(meeting: Meeting, proposal: Int, agenda: [Int]) -> Text {
-  "  {meeting.proposals[proposal]} wins with: {meeting.list_names(agenda)}\n"
 }
 
 fn examples(meeting: Meeting, outcome: Outcome) -> Text {

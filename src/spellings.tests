@@ -4,6 +4,7 @@ import ./apologies
 import ./meeting_file { Mistake }
 import ./proposals { Proposals }
 import ./replay
+import ./wording { absent_line }
 
 // Each row has the ways to write one letter, with spaces between them. No two rows are one letter.
 const alphabet: List<Text> = [
@@ -64,7 +65,7 @@ fn expect_one_name(name: Str, twin: Str) {
   var meeting = meeting_file.read(file)
   expect replay.write(meeting, "{twin}, B").ends_with("\n{name} wins.\n")
   apologies.record(edit meeting, [twin])
-  expect meeting.absent_line() == "Absent: {name}\n"
+  expect absent_line(meeting) == "Absent: {name}\n"
   expect apologies.record(edit meeting, [name]) fails :repeated_absence(_)
 }
 
