@@ -1,9 +1,116 @@
-// Checks what's printed against the model, and against the report with those people absent.
+// Checks what --absences prints, first in whole runs of the tool.
+import server/scenarios
 import ./apologies
+import ./main { output_of }
 import ./model { Group, Rule, letters, names, random_group }
 import ./replay
 import ./report
-import ./samples { enter }
+import ./samples { enter, four_of_five }
+
+test "says whose absence would change who can win" with scenarios {
+  file = """
+    proposals: Red, Green, Blue, Grey
+    majority: simple
+    member Ann: Green > Red > Blue > Grey
+    member Bo: Red > Blue > Green > Grey
+    3 members: Red > Green > Blue > Grey
+    2 members: Green > Blue > Red > Grey
+
+    """
+
+  expect output_of("--absences 2", input: file) == """
+    Who can win could change with 1 absent.
+
+    Members: 7
+    To displace the survivor: more than 1/2 of the votes cast
+    Can win now: Red
+
+    Red couldn't win without Bo; line:5
+    Green could win without Bo
+      Green wins with: Green, Red, Blue, Grey
+
+    """
+}
+
+test "says when no absences would change who can win" with scenarios {
+  file = """
+    proposals: Old, New
+    majority: 2/3
+    order: Old before New
+    member Ann: Old > New
+    member Bo: Old > New
+    member Cy: Old > New
+    member Di: New > Old
+
+    """
+
+  expect output_of("--absences 2", input: file) == """
+    Who can win is the same with up to 2 absent.
+
+    Members: 4
+    To displace the survivor: at least 2/3 of the votes cast
+    Required order: Old before New
+    Can win now: Old
+
+    """
+}
+
+test "further absences leave out those that are known" with scenarios {
+  expect output_of("in --absent Bo --absences 3") == """
+    Who can win could change with 1 absent.
+
+    Members: 8
+    Absent: Bo
+    To displace the survivor: more than 1/2 of the votes cast
+    Required order: JSON before CBOR
+    Can win now: CBOR, Protobuf
+
+    CBOR couldn't win without Ann
+    Protobuf couldn't win without Ann; line:9
+
+    """
+}
+
+test "one member always remains" with scenarios {
+  file = """
+    proposals: A, B, C
+    majority: simple
+    member Ann: A > B > C
+    member Bo: B > A > C
+
+    """
+
+  expect output_of("--absences 3", input: file) == """
+    Who can win could change with 1 absent.
+
+    Members: 2
+    To displace the survivor: more than 1/2 of the votes cast
+    Can win now: A, B
+
+    A couldn't win without Ann
+    B couldn't win without Bo
+
+    """
+}
+
+test "--absences goes by a number of votes" with scenarios {
+  expect output_of("--absences 2", input: four_of_five) == """
+    Who can win could change with 1 absent.
+
+    Members: 5
+    To displace the survivor: at least 4 votes
+    Can win now: Amend
+
+    Keep could win without Ann
+      Keep wins with: Keep, Amend, Drop
+    Drop could win without Ann
+      Drop wins with: Drop, Keep, Amend
+
+    """
+}
+
+// The rest of this file checks what's printed against the model, and against the report with those
+// people absent.
 
 fn expected_output(group: Group, limit: Int) -> Text {
   now = group.winners()

@@ -1,7 +1,63 @@
-// Replays every order of a group's proposals, and checks the minutes against the model.
+// Checks the minutes of a replay, first in whole runs of the tool.
+import server/scenarios
+import ./main { output_of, refusal_of }
 import ./meeting_file
 import ./model { Group, Rule, letters, names, random_group }
-import ./samples { all_orders, enter }
+import ./samples { all_orders, amendment, enter, four_of_five }
+
+test "replays an agenda vote by vote" with scenarios {
+  expect output_of("in --replay json,protobuf,cbor,xml") == """
+    To displace the survivor: more than 1/2 of the votes cast
+
+    JSON opens.
+    Protobuf displaces JSON, 6 to 2.
+    CBOR displaces Protobuf, 5 to 3.
+    XML fails to displace CBOR, 3 to 4.
+    CBOR wins.
+
+    """
+}
+
+test "only a whole, permitted agenda is replayed" with scenarios {
+  expect refusal_of("in --replay CBOR,XML,JSON,Protobuf")
+    == "--replay: this agenda isn't permitted: JSON must come before CBOR"
+  expect refusal_of("in --replay JSON,CBOR,XML")
+    == "--replay: every proposal has to be listed, and this leaves out Protobuf"
+  expect refusal_of("in --replay JSON,CBOR,XML,XML") == "--replay: 'XML' is listed twice"
+  expect refusal_of("in --replay JSON,YAML") == "--replay: 'YAML' isn't one of the proposals"
+}
+
+test "a replay says who is absent, and they count among all members" with scenarios {
+  arguments = "--absent 'Lee, Bo' --absent line:6 --replay 'Keep, Amend, Drop'"
+  expect output_of(arguments, input: amendment) == """
+    Absent: Lee, Bo; line:6
+    To displace the survivor: more than 1/2 of all members
+
+    Keep opens.
+    Amend fails to displace Keep, 2 to 1.
+    Drop fails to displace Keep, 2 to 1.
+    Keep wins.
+
+    """
+}
+
+test "absences don't lower a number of votes, so the opener wins if too few are present"
+    with scenarios {
+  arguments = "--absent Bo --absent Cy --replay 'Keep, Amend, Drop'"
+  expect output_of(arguments, input: four_of_five) == """
+    Absent: Bo; Cy
+    To displace the survivor: at least 4 votes
+
+    Keep opens.
+    Amend fails to displace Keep, 3 to 0.
+    Drop fails to displace Keep, 0 to 1.
+    Keep wins.
+
+    """
+}
+
+// The rest of this file replays every order of a group's proposals, and checks the minutes against
+// the model.
 
 fn expected_minutes(group: Group, agenda: [Int]) -> Text {
   var minutes = group.absent_line()

@@ -1,7 +1,82 @@
-// Checks each section of the printed report against the model.
+// Checks the printed report, first in whole runs of the tool.
+import server/scenarios
+import ./main { output_of, wire_format }
 import ./model { Faction, Group, Rule, letters, names, random_group }
 import ./replay
 import ./samples { enter }
+
+test "reports on the votes of those present" with scenarios {
+  expect output_of("in --absent line:8 --absent ann --absent line:8") == """
+    The result is independent of the agenda: Protobuf wins under every permitted agenda.
+
+    Members: 8
+    Absent: Ann; line:8; line:8
+    To displace the survivor: more than 1/2 of the votes cast
+    Required order: JSON before CBOR
+
+    Proposal       Agendas won   Share
+    Protobuf                12  100.0%
+    JSON                     0    0.0%
+    CBOR                     0    0.0%
+    XML                      0    0.0%
+    All permitted           12
+
+    Example agendas
+      Protobuf wins with: JSON, CBOR, Protobuf, XML
+
+    Why the order doesn't matter
+      Protobuf displaces every rival head to head.
+
+    Members who prefer the row to the column (* is enough to displace it)
+                     (1)  (2)  (3)  (4)
+      (1)  JSON       -    4*   1    2
+      (2)  CBOR       1    -    2    1
+      (3)  Protobuf   4*   3*   -    4*
+      (4)  XML        3*   3*   1    -
+
+    """
+}
+
+test "reports by a number of votes" with scenarios {
+  file = wire_format.utf8_lossy().replace("majority: simple", "majority: 5 votes")
+  expect output_of("", input: file) == """
+    The agenda decides: 2 proposals can win, depending on the order.
+
+    Members: 8
+    To displace the survivor: at least 5 votes
+    Required order: JSON before CBOR
+
+    Proposal       Agendas won  Share
+    CBOR                     8  66.7%
+    Protobuf                 4  33.3%
+    JSON                     0   0.0%
+    XML                      0   0.0%
+    All permitted           12
+
+    Example agendas
+      CBOR wins with: JSON, Protobuf, CBOR, XML
+      Protobuf wins with: JSON, CBOR, Protobuf, XML
+
+    Why the order matters
+      No proposal can displace every rival.
+      A proposal can win only if each rival that displaces it is knocked out before they meet.
+
+      Circle: Protobuf, JSON, CBOR
+        Protobuf displaces JSON, 6 to 2.
+        JSON displaces CBOR, 5 to 3.
+        CBOR displaces Protobuf, 5 to 3.
+
+    Members who prefer the row to the column (* is enough to displace it)
+                     (1)  (2)  (3)  (4)
+      (1)  JSON       -    5*   2    5*
+      (2)  CBOR       3    -    5*   4
+      (3)  Protobuf   6*   3    -    7*
+      (4)  XML        3    3    1    -
+
+    """
+}
+
+// The rest of this file checks each section of the report against the model.
 
 fn expected_verdict(winners: [Int]) -> Text {
   if winners is [winner] {

@@ -5,6 +5,26 @@ import ./meeting { Meeting }
 import ./meeting_file
 import ./model { Group }
 
+pub const amendment = """
+  proposals: Keep, Amend, Drop
+  majority: simple of all members
+  member Ann: Amend > Keep > Drop
+  member Lee, Bo: Amend > Drop > Keep
+  member Cy: Amend > Drop > Keep
+  2 members: Drop > Keep > Amend
+
+  """
+
+pub const four_of_five = """
+  proposals: Keep, Amend, Drop
+  majority: At  Least 4 VOTES
+  member Ann: Amend > Keep > Drop
+  member Bo: Amend > Drop > Keep
+  2 members: Amend > Keep = Drop
+  member Cy: Drop > Keep > Amend
+
+  """
+
 fn relation_of(pairs: [(Int, Int)]) -> Relation {
   var relation = no_pairs
   for (first, second) in pairs { relation[first][second] = true }

@@ -1,9 +1,110 @@
-// Reads the rule that's printed, as a member would, and checks each vote against just those words.
+// Checks how the majority is stated, first in whole runs of the tool.
+import server/scenarios
 import ./absence_report
+import ./main { output_of }
 import ./model { Faction, Group, Rule }
 import ./replay
 import ./report
 import ./samples { enter }
+
+test "a share with spaces in it is stated without them" with scenarios {
+  fraction = "majority: more than 2 / 3 of all members\n4 members: B > A\n2 members: A = B\n"
+  percentage = "majority: 60 %\n3 members: B > A\n2 members: A > B\n"
+  expect output_of("--replay 'A, B'", input: "proposals: A, B\n{fraction}") == """
+    To displace the survivor: more than 2/3 of all members
+
+    A opens.
+    B fails to displace A, 4 to 0.
+    A wins.
+
+    """
+
+  expect output_of("--replay 'A, B'", input: "proposals: A, B\n{percentage}") == """
+    To displace the survivor: at least 60% of the votes cast
+
+    A opens.
+    B displaces A, 3 to 2.
+    B wins.
+
+    """
+}
+
+test "a majority of one vote" with scenarios {
+  file = "proposals: A, B\nmajority: 1 vote\nmember Ann: B > A\n"
+  expect output_of("--replay 'A, B'", input: file) == """
+    To displace the survivor: at least 1 vote
+
+    A opens.
+    B displaces A, 1 to 0.
+    B wins.
+
+    """
+}
+
+test "a large number of votes, given after the rankings" with scenarios {
+  file =
+    "proposals: Old, New\n1200 members: New > Old\n300 members: Old > New\nmajority: 1200 votes\n"
+  expect output_of("--replay 'Old, New'", input: file) == """
+    To displace the survivor: at least 1,200 votes
+
+    Old opens.
+    New displaces Old, 1,200 to 300.
+    New wins.
+
+    """
+}
+
+test "a minority with the number of votes doesn't displace the survivor" with scenarios {
+  file = "proposals: A, B\nmajority: 3 votes\n5 members: A > B\n3 members: B > A\n"
+  expect output_of("--replay 'A, B'", input: file) == """
+    To displace the survivor: at least 3 votes, and more for than against
+
+    A opens.
+    B fails to displace A, 3 to 5.
+    A wins.
+
+    """
+}
+
+test "a number that a tie could reach is stated with more for than against" with scenarios {
+  file = "proposals: A, B\nmajority: 4 votes\n4 members: A > B\n4 members: B > A\n"
+  expect output_of("--replay 'A, B'", input: file) == """
+    To displace the survivor: at least 4 votes, and more for than against
+
+    A opens.
+    B fails to displace A, 4 to 4.
+    A wins.
+
+    """
+}
+
+test "those who are absent count toward whether a number is half the members" with scenarios {
+  file = """
+    proposals: Old, New
+    majority: 2 votes
+    member Ann: New > Old
+    member Bo: New > Old
+    member Cy: Old > New
+    member Di: Old > New
+
+    """
+
+  expect output_of("--absent Di --absences 1", input: file) == """
+    Who can win could change with 1 absent.
+
+    Members: 4
+    Absent: Di
+    To displace the survivor: at least 2 votes, and more for than against
+    Can win now: New
+
+    Old could win without Ann
+      Old wins with: Old, New
+
+    """
+}
+
+// The rest of this file reads the rule that's printed, as a member would, and checks each vote
+// against just those words.
 
 fn rule_in(output: Str) -> Text {
   rules = output.lines().filter_map(line => line.strip_prefix("To displace the survivor: "))
