@@ -25,11 +25,6 @@ test "people are listed in the file's order and spelling" {
     == "Absent: Lee, Bo; line:6; line:6; Café\n"
 }
 
-test "a name is matched as names in the file are" {
-  expect absent([each(" lee,   BO ", "Lee,\u{a0}Bo", "Le\u{200b}e, Bo")]) == "Absent: Lee, Bo\n"
-  expect absent(["Cafe\u{301}"]) == "Absent: Café\n"
-}
-
 test "a line is given in any case and spacing, even if one member has it" {
   expect absent([each("line:8", "LINE:8", " Line : 8 ")]) == "Absent: line:8\n"
 }

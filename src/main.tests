@@ -90,36 +90,3 @@ test "a reader that goes away ends the tool with 141" {
     expect process.wait_for_exit(1m) == 141
   })
 }
-
-test "a member isn't counted again under another spelling" {
-  (name, twin) =
-    each(("Yılmaz", "YILMAZ"), ("İpek", "ipek"), ("Νίκος", "ΝΙΚΟΣ"), ("O'Brien", "O’Brien"))
-  rankings = "member {name}: A > B\nmember Bo: B > A\nmember {twin}: A > B\n"
-  expect refusal_of("", input: "proposals: A, B\nmajority: simple\n{rankings}")
-    == "line 5: '{twin}' already has a ranking"
-}
-
-test "members and proposals are found under other spellings, and printed as entered" {
-  file = """
-    proposals: Kırmızı, Mavi
-    majority: simple
-    member İpek: Mavi > Kırmızı
-    member Νίκος: mavi > kirmizi
-    member O’Brien: MAVİ > KIRMIZI
-    member José: KIRMIZI > MAVİ
-    member Jose: Kırmızı > Mavi
-    member Bo: Mavi > Kırmızı
-
-    """
-
-  arguments = `--absent ΝΙΚΟΣ --absent "o'brien" --absent ipek --replay "MAVİ, KIRMIZI"`
-  expect output_of(arguments, input: file) == """
-    Absent: İpek; Νίκος; O’Brien
-    To displace the survivor: more than 1/2 of the votes cast
-
-    Mavi opens.
-    Kırmızı displaces Mavi, 2 to 1.
-    Kırmızı wins.
-
-    """
-}

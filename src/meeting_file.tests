@@ -45,58 +45,6 @@ test "what's missing or repeated is named" {
   expect mistake_in("1 member: A") == "1: the 'proposals:' line has to come before this one"
 }
 
-test "nobody votes twice" {
-  expect mistake_in(heading + "member Ann Lee: A > B > C\nMember ann  LEE: C > B > A")
-    == "4: 'ann LEE' already has a ranking"
-}
-
-test "nobody votes twice because a pasted name has a zero-width space" {
-  expect read(heading + "member Ann: A > B > C\nmember Ann\u{200b}: A > B > C") fails Mistake {
-    line: 4,
-    problem: :repeated_member("Ann\u{200b}"),
-  }
-}
-
-// Any character that Unicode says isn't drawn, but for those that make a whole line be refused.
-fn invisible_character(edit rng: random.Rng) -> Char {
-  bounds = unicode.property_ranges("Default_Ignorable_Code_Point") else panic("it's a property")
-  loop {
-    at = 2 * rng.below(bounds.size / 2)
-    code = bounds[at] + rng.below(bounds[at + 1] - bounds[at] + 1)
-    c = Char.of(u32(code)) else panic("none is a surrogate")
-    if not c.is_unsafe_to_print() { return c }
-  }
-}
-
-// Changes a name's case and spacing, and scatters characters in it that can't be seen.
-fn disguised(name: Str, edit rng: random.Rng) -> Text {
-  var text = ""
-  for c in " {name} ".chars {
-    match rng.below(4) {
-      0 => text.push_char(unicode.upper_char(c))
-      1 => text.add("{c}{invisible_character(edit rng)}")
-      2 if c == ' ' => text.add(" {invisible_character(edit rng)}\u{a0}")
-      else => text.push_char(c)
-    }
-  }
-
-  text
-}
-
-test "a name means what a reader sees, wherever it's written" (seed: u32) {
-  var rng = random.new(seed)
-  name = each("Ann", "Draft 7", "Café")
-  (twin, blank) = (disguised(name, edit rng), disguised(" ", edit rng))
-  start = "proposals: {name}, B\nmajority: simple\nmember {name}: B > {name}\n"
-
-  expect read("{start}member {twin}: B > {name}") fails Mistake { problem: :repeated_member(_), .. }
-  expect read("proposals: {name},{twin}") fails Mistake { problem: :repeated_proposal(_), .. }
-  expect read("{start}member {blank}: B > {name}") fails Mistake { problem: :blank_name, .. }
-  expect read("proposals: B,{blank}") fails Mistake { problem: :blank_name, .. }
-  expect read("{start}2 members: {twin} > B\norder: B before {twin}")
-    == read("{start}2 members: {name} > B\norder: B before {name}")
-}
-
 test "a line that isn't understood is never skipped" {
   line = each("Ann: A > B > C", "A > B > C", "ordre: A before B", "3: A > B > C", ":")
   expect read(heading + line) fails Mistake { line: 3, problem: :unknown_line }

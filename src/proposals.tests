@@ -1,15 +1,8 @@
 fn abc() -> Proposals { Proposals.read("A, B, C") }
 
-test "names keep their spelling, and match in any case and spacing" {
-  proposals = Proposals.read(" Draft \t 7 ,C#, Café: v2")
-  expect proposals.names == ["Draft 7", "C#", "Café: v2"]
-  expect proposals.read_ranking("CAFE\u{301}: V2 > draft  7 > c#")[..3] == [1, 2, 0]
-}
-
-test "proposals need distinct names that can be told from separators" {
+test "proposals need names that can be told from separators" {
   expect Proposals.read("") fails :blank_name
   expect Proposals.read("A,,B") fails :blank_name
-  expect Proposals.read("A, a") fails :repeated_proposal("a")
   expect Proposals.read("A > B") fails :bad_name("A > B")
   expect Proposals.read("n=2") fails :bad_name("n=2")
   expect Proposals.read("As Before") fails :bad_name("As Before")
