@@ -5,7 +5,7 @@ import ./main { output_of }
 import ./model { Group, Rule, letters, names, random_group }
 import ./replay
 import ./report
-import ./samples { enter, four_of_five }
+import ./samples { UpToEight, UpToFour, enter, four_of_five }
 
 test "says whose absence would change who can win" with scenarios {
   file = """
@@ -154,16 +154,12 @@ fn expect_borne_out(meeting: Meeting, output: Str) {
   }
 }
 
-type FewProposals = Int where 1 <= it <= 4
-
-test "agrees with trying every absence" (size: FewProposals, rule: Rule, limit: Limit, seed: u32) {
+test "agrees with trying every absence" (size: UpToFour, rule: Rule, limit: Limit, seed: u32) {
   group = random_group(size, rule, seed).with_random_absences(seed)
   expect write(enter(group), limit) == expected_output(group, limit)
 }
 
-type SomeProposals = Int where 1 <= it <= 8
-
-test "every entry is borne out" (size: SomeProposals, rule: Rule, limit: Limit, seed: u32) {
+test "every entry is borne out" (size: UpToEight, rule: Rule, limit: Limit, seed: u32) {
   meeting = enter(random_group(size, rule, seed).with_random_absences(seed))
   expect_borne_out(meeting, write(meeting, limit))
 }

@@ -1,6 +1,6 @@
 import ./meeting_file
 import ./model { Faction, Group, Rule, random_group }
-import ./samples { enter }
+import ./samples { UpToFour, enter }
 
 fn absentees_for(rankings: Str, limit: Limit) -> List<List<Int>?> {
   search(meeting_file.read("proposals: A, B\nmajority: simple\n{rankings}"), limit).absentees
@@ -33,14 +33,12 @@ fn expect_same_as_model(group: Group, limit: Limit) {
     == Outlook { winners: group.winners(), absentees: group.smallest_changes(limit) }
 }
 
-type FewProposals = Int where 1 <= it <= 4
-
-test "agrees with trying every absence" (size: FewProposals, rule: Rule, limit: Limit, seed: u32) {
+test "agrees with trying every absence" (size: UpToFour, rule: Rule, limit: Limit, seed: u32) {
   expect_same_as_model(random_group(size, rule, seed).with_random_absences(seed), limit)
 }
 
 test "agrees with trying every absence, if rankings are repeated" (
-  size: FewProposals,
+  size: UpToFour,
   rule: Rule,
   seed: u32,
 ) {

@@ -1,7 +1,7 @@
 import random
 import ./contest { ProposalCount }
 import ./counting
-import ./samples { circle_of_three, contest_of }
+import ./samples { UpToEight, circle_of_three, contest_of }
 
 fn circles_of(contest: Contest) -> List<Circle> {
   linking(contest, counting.count(contest).winners)
@@ -75,9 +75,7 @@ fn expect_true_circle(contest: Contest, circle: Circle) {
   }
 }
 
-type FewProposals = ProposalCount where it <= 8
-
-test "the circles are true, and link all the possible winners" (size: FewProposals, seed: u32) {
+test "the circles are true, and link all the possible winners" (size: UpToEight, seed: u32) {
   contest = random_contest(size, seed)
   winners = counting.count(contest).winners
   circles = linking(contest, winners)

@@ -1,8 +1,7 @@
 import random
-import ./contest { ProposalCount }
 import ./meeting_file
 import ./model { Rule, random_group }
-import ./samples { all_orders, circle_of_three, contest_of }
+import ./samples { UpToSix, all_orders, circle_of_three, contest_of }
 
 // The slow model lists every order, and calls none of the code that it checks.
 fn permitted_by_model(contest: Contest) -> List<List<Int>> {
@@ -49,9 +48,7 @@ fn pairs_where(size: Int, keep: fn(Int, Int) -> Bool) -> List<(Int, Int)> {
   pairs
 }
 
-type FewProposals = ProposalCount where it <= 6
-
-test "matches trying every agenda" (size: FewProposals, seed: u32) {
+test "matches trying every agenda" (size: UpToSix, seed: u32) {
   var rng = random.new(seed)
   displaces = pairs_where(size, (_, _) => rng.below(2) == 0)
   precedes = pairs_where(size, (_, _) => rng.below(10) == 0)
@@ -95,7 +92,7 @@ test "a proposal that wins two agendas in a trillion still gets its example" {
 }
 
 test "the possible knockouts are those of holding every meeting" (
-  size: FewProposals,
+  size: UpToSix,
   rule: Rule,
   seed: u32,
 ) {

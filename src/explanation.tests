@@ -1,7 +1,7 @@
 import ./meeting_file
 import ./model { Faction, Group, Rule, letters, random_group }
 import ./report
-import ./samples { enter }
+import ./samples { UpToSix, enter }
 
 fn why_for(file: Str) -> Text {
   meeting = meeting_file.read(file)
@@ -260,13 +260,7 @@ fn expect_true_explanation(group: Group) -> List<PrintedCircle> {
   shown
 }
 
-type FewProposals = Int where 1 <= it <= 6
-
-test "the explanation is true, and covers every winner" (
-  size: FewProposals,
-  rule: Rule,
-  seed: u32,
-) {
+test "the explanation is true, and covers every winner" (size: UpToSix, rule: Rule, seed: u32) {
   _ = expect_true_explanation(random_group(size, rule, seed))
 }
 
@@ -276,7 +270,7 @@ test "the explanation is true, and covers every winner, at each size up to fifte
   _ = expect_true_explanation(random_group(size, rule, u32(size)))
 }
 
-test "the explanation goes by those present" (size: FewProposals, rule: Rule, seed: u32) {
+test "the explanation goes by those present" (size: UpToSix, rule: Rule, seed: u32) {
   _ = expect_true_explanation(random_group(size, rule, seed).with_random_absences(seed))
 }
 

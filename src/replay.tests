@@ -3,7 +3,7 @@ import server/scenarios
 import ./main { output_of, refusal_of }
 import ./meeting_file
 import ./model { Group, Rule, letters, names, random_group }
-import ./samples { all_orders, amendment, enter, four_of_five }
+import ./samples { UpToFive, all_orders, amendment, enter, four_of_five }
 
 test "replays an agenda vote by vote" with scenarios {
   expect output_of("in --replay json,protobuf,cbor,xml") == """
@@ -83,9 +83,7 @@ fn expect_refused(group: Group, entered: Meeting, agenda: [Int]) {
   })
 }
 
-type FewProposals = Int where 1 <= it <= 5
-
-test "permitted agendas are replayed, and no others" (size: FewProposals, rule: Rule, seed: u32) {
+test "permitted agendas are replayed, and no others" (size: UpToFive, rule: Rule, seed: u32) {
   group = random_group(size, rule, seed)
   entered = meeting_file.read(group.file())
   permitted = Set.of(group.agendas())
@@ -98,7 +96,7 @@ test "permitted agendas are replayed, and no others" (size: FewProposals, rule: 
   }
 }
 
-test "a replay goes by those present" (size: FewProposals, rule: Rule, seed: u32) {
+test "a replay goes by those present" (size: UpToFive, rule: Rule, seed: u32) {
   group = random_group(size, rule, seed).with_random_absences(seed)
   entered = enter(group)
   for agenda in group.agendas() {

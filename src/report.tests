@@ -3,7 +3,7 @@ import server/scenarios
 import ./main { output_of, wire_format }
 import ./model { Faction, Group, Rule, letters, names, random_group }
 import ./replay
-import ./samples { enter }
+import ./samples { UpToSix, enter }
 
 test "reports on the votes of those present" with scenarios {
   expect output_of("in --absent line:8 --absent ann --absent line:8") == """
@@ -162,9 +162,7 @@ fn expect_same_as_model(group: Group) {
   expect sections[3] == examples
 }
 
-type FewProposals = Int where 1 <= it <= 6
-
-test "the report agrees with holding every meeting" (size: FewProposals, rule: Rule, seed: u32) {
+test "the report agrees with holding every meeting" (size: UpToSix, rule: Rule, seed: u32) {
   expect_same_as_model(random_group(size, rule, seed))
 }
 
@@ -173,11 +171,11 @@ test "the report agrees with holding every meeting, at each size up to fifteen" 
   expect_same_as_model(random_group(size, each(Rule.all), u32(size)))
 }
 
-test "the report goes by those present" (size: FewProposals, rule: Rule, seed: u32) {
+test "the report goes by those present" (size: UpToSix, rule: Rule, seed: u32) {
   expect_same_as_model(random_group(size, rule, seed).with_random_absences(seed))
 }
 
-test "an absent member's ranking affects nothing" (size: FewProposals, rule: Rule, seed: u32) {
+test "an absent member's ranking affects nothing" (size: UpToSix, rule: Rule, seed: u32) {
   var group = random_group(size, rule, seed)
   group.factions.push(Faction { members: 2, scores: group.proposals(), absent: 2 })
   before = write(enter(group))

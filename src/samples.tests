@@ -5,6 +5,20 @@ import ./meeting { Meeting }
 import ./meeting_file
 import ./model { Group }
 
+// How many proposals a generated test draws. Each limit is set by the work that one draw takes.
+
+// For a model that holds every agenda again for each way of staying away.
+pub type UpToFour = ProposalCount where it <= 4
+
+// For replaying every order, of which there are 120.
+pub type UpToFive = ProposalCount where it <= 5
+
+// For a model that holds every agenda once, of which there are 720.
+pub type UpToSix = ProposalCount where it <= 6
+
+// For tests with no model, whose counting doubles with each proposal.
+pub type UpToEight = ProposalCount where it <= 8
+
 pub const amendment = """
   proposals: Keep, Amend, Drop
   majority: simple of all members
