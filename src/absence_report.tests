@@ -109,6 +109,29 @@ test "--absences goes by a number of votes" with scenarios {
     """
 }
 
+test "an entry may take members from several lines with one ranking" with scenarios {
+  file = """
+    proposals: A, B, C
+    majority: simple
+    2 members: A > B > C
+    member Ann: B > A > C
+    2 members: A > B > C
+
+    """
+
+  expect output_of("--absences 3", input: file) == """
+    Who can win could change with 3 absent.
+
+    Members: 5
+    To displace the survivor: more than 1/2 of the votes cast
+    Can win now: A
+
+    B could win without line:3; line:3; line:5
+      B wins with: B, A, C
+
+    """
+}
+
 // The rest of this file checks what's printed against the model, and against the report with those
 // people absent.
 

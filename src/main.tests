@@ -50,6 +50,26 @@ test "a mistake in the file exits with 1, and prints no report" {
   expect refusal_of("", input: "") == "there's no 'proposals:' line"
 }
 
+test "orders that contradict each other exit with 1, and give the line that closes the loop" {
+  file = """
+    proposals: A, B, C
+    majority: simple
+    order: A before B before C
+    order: C before A
+    4 members: A > B > C
+    3 members: B > C > A
+    2 members: C > A > B
+
+    """
+
+  expect refusal_of("", input: file) == "line 4: no agenda can have A before B before C before A"
+}
+
+test "missing rankings are reported before too many votes" {
+  expect refusal_of("", input: "proposals: A, B\nmajority: 5 votes\n")
+    == "there are no rankings, such as 'member Ann: A > B'"
+}
+
 test "a number of votes that can't be exits with 1, and gives its line" {
   too_many = "proposals: A, B\n\nmajority: 4 votes\nmember Ann: B > A\n2 members: A > B\n"
   expect refusal_of("", input: too_many)

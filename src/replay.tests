@@ -27,6 +27,21 @@ test "only a whole, permitted agenda is replayed" with scenarios {
   expect refusal_of("in --replay JSON,YAML") == "--replay: 'YAML' isn't one of the proposals"
 }
 
+test "a replay that breaks the required order is refused" with scenarios {
+  file = """
+    proposals: A, B, C
+    majority: simple
+    order: B before C
+    4 members: A > B > C
+    3 members: B > C > A
+    2 members: C > A > B
+
+    """
+
+  expect refusal_of("--replay 'C, A, B'", input: file)
+    == "--replay: this agenda isn't permitted: B must come before C"
+}
+
 test "a replay says who is absent, and they count among all members" with scenarios {
   arguments = "--absent 'Lee, Bo' --absent line:6 --replay 'Keep, Amend, Drop'"
   expect output_of(arguments, input: amendment) == """

@@ -76,6 +76,92 @@ test "reports by a number of votes" with scenarios {
     """
 }
 
+test "reports a circle with a standoff" with scenarios {
+  file = """
+    proposals: A, B, C
+    majority: 2/3
+    4 members: A > B > C
+    3 members: B > C > A
+    2 members: C > A > B
+
+    """
+
+  expect output_of("", input: file) == """
+    The agenda decides: 2 proposals can win, depending on the order.
+
+    Members: 9
+    To displace the survivor: at least 2/3 of the votes cast
+
+    Proposal       Agendas won  Share
+    A                        5  83.3%
+    B                        1  16.7%
+    C                        0   0.0%
+    All permitted            6
+
+    Example agendas
+      A wins with: A, B, C
+      B wins with: C, A, B
+
+    Why the order matters
+      No proposal can displace every rival.
+      A proposal can win only if each rival that displaces it is knocked out before they meet.
+      In a standoff, whichever is already the survivor stays.
+
+      Circle with a standoff: B, C, A
+        B displaces C, 7 to 2.
+        C and A split 5 to 4, so neither displaces the other.
+        A displaces B, 6 to 3.
+
+    Members who prefer the row to the column (* is enough to displace it)
+              (1)  (2)  (3)
+      (1)  A   -    6*   4
+      (2)  B   3    -    7*
+      (3)  C   5    2    -
+
+    """
+}
+
+test "reports a winner that the required order makes certain" with scenarios {
+  file = """
+    proposals: A, B, C
+    majority: simple
+    order: A, B before C
+    4 members: A > B > C
+    3 members: B > C > A
+    2 members: C > A > B
+
+    """
+
+  expect output_of("", input: file) == """
+    The result is independent of the agenda: C wins under every permitted agenda.
+
+    Members: 9
+    To displace the survivor: more than 1/2 of the votes cast
+    Required order: A before C
+    Required order: B before C
+
+    Proposal       Agendas won   Share
+    C                        2  100.0%
+    A                        0    0.0%
+    B                        0    0.0%
+    All permitted            2
+
+    Example agendas
+      C wins with: A, B, C
+
+    Why the order doesn't matter
+      The required order settles it. Without that, C could lose:
+        B displaces C, 7 to 2.
+
+    Members who prefer the row to the column (* is enough to displace it)
+              (1)  (2)  (3)
+      (1)  A   -    6*   4
+      (2)  B   3    -    7*
+      (3)  C   5*   2    -
+
+    """
+}
+
 // The rest of this file checks each section of the report against the model.
 
 fn expected_verdict(winners: [Int]) -> Text {

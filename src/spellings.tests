@@ -236,3 +236,8 @@ test "members and proposals are found under other spellings, and printed as ente
 
     """
 }
+
+test "a Turkish dotless i isn't a keyword's i" with scenarios {
+  expect refusal_of("", input: "proposals: A, B\nmajorıty: simple\nmember Ann: A > B\n")
+    == "line 2: expected 'proposals:', 'majority:', 'order:', 'member NAME:' or 'N members:'"
+}

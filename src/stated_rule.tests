@@ -103,6 +103,45 @@ test "those who are absent count toward whether a number is half the members" wi
     """
 }
 
+test "if everyone abstains the survivor stays, and a share is stated with nothing added"
+    with scenarios {
+  file = """
+    proposals: A, B
+    majority: 2/3
+    3 members: A = B
+
+    """
+
+  expect output_of("", input: file) == """
+    The agenda decides: 2 proposals can win, depending on the order.
+
+    Members: 3
+    To displace the survivor: at least 2/3 of the votes cast
+
+    Proposal       Agendas won  Share
+    A                        1  50.0%
+    B                        1  50.0%
+    All permitted            2
+
+    Example agendas
+      A wins with: A, B
+      B wins with: B, A
+
+    Why the order matters
+      No proposal can displace every rival.
+      In a standoff, whichever is already the survivor stays.
+
+      Standoff: A, B
+        A and B split 0 to 0, so neither displaces the other.
+
+    Members who prefer the row to the column (* is enough to displace it)
+              (1)  (2)
+      (1)  A   -    0
+      (2)  B   0    -
+
+    """
+}
+
 // The rest of this file reads the rule that's printed, as a member would, and checks each vote
 // against just those words.
 
