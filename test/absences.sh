@@ -2,34 +2,11 @@
 # Runs --absences 2 on fifteen proposals and 30 different rankings, which has to take under ten
 # seconds, and checks each entry against the report and a replay.
 set -eu
+. "$(dirname "$0")/helpers.sh"
 
-# The rankings are shuffled by a fixed generator. They leave so many close votes that almost every
-# group has to be worked out afresh.
-meeting_of() {
-  awk -v members="$1" 'BEGIN {
-    state = 3
-    printf "proposals: P0"
-    for (p = 1; p < 15; p++) printf ", P%d", p
-    print "\nmajority: simple"
-    for (r = 0; r < 30; r++) {
-      for (p = 0; p < 15; p++) {
-        state = state * 16807 % 2147483647
-        other = state % (p + 1)
-        order[p] = order[other]
-        order[other] = p
-      }
-      ranking[r] = "P" order[0]
-      for (p = 1; p < 15; p++) ranking[r] = ranking[r] " > P" order[p]
-    }
-    for (m = 0; m < members; m++) print "member M" m ": " ranking[m % 30]
-  }'
-}
-
-# The limit is on processor time, so that a busy machine doesn't fail the test.
-run_in_time() { (ulimit -t 10; "$PROGRAM" in --absences 2 > out); }
-
-meeting_of 30 > in
-run_in_time
+# These leave so many close votes that almost every pair of absentees has to be worked out afresh.
+meeting shuffled rankings=30 members=30 > in
+run_in_time in --absences 2 > out
 grep -q ' could win without ' out
 grep -q " couldn't win without " out
 
@@ -47,6 +24,6 @@ while read -r name verb _ _ first second; do
 done < entries
 
 # It's the number of different rankings that matters, and not how many members hold them.
-meeting_of 15000 > in
-run_in_time
+meeting shuffled rankings=30 members=15000 > in
+run_in_time in --absences 2 > out
 grep -q '^Members: 15,000$' out

@@ -2,19 +2,10 @@
 # Runs fifteen proposals and 15,000 members through the built program, and replays every example.
 # Every proposal can win, so each has to be in a circle that's shown.
 set -eu
+. "$(dirname "$0")/helpers.sh"
 
-# The rankings are the rotations of one list, so by symmetry each proposal wins 14! agendas.
-awk 'BEGIN {
-  printf "proposals: P0"
-  for (p = 1; p < 15; p++) printf ", P%d", p
-  print "\nmajority: simple"
-  for (m = 0; m < 15000; m++) {
-    printf "member %d: P%d", m, m % 15
-    for (p = 1; p < 15; p++) printf " > P%d", (m + p) % 15
-    print ""
-  }
-}' > in
-
+# By symmetry, each proposal wins 14! of the 15! agendas.
+meeting rotations members=15000 > in
 "$PROGRAM" in > out
 grep -q '^The agenda decides: 15 proposals can win' out
 grep -q '^All permitted  *1,307,674,368,000$' out
