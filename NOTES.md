@@ -30,7 +30,8 @@
 ### The file
 - There has to be at least one ranking, and one that leaves a proposal out is refused.
 - A line with a control character other than a tab is refused, even if it's a comment. So is one
-  with a Unicode line separator or a mark that changes the direction of text. A line may end in CR LF.
+  with a Unicode line separator or a mark that changes the direction of text.
+- A line may end in CR LF.
 - Keywords match in any case and spacing, but `İ` and `ı` don't stand for `i` in them.
 - `order: A before B, B` is read as `A before B`, and `A before B, B before C` as a chain.
   `A before B, C before D` is refused, since it could be one chain or two rules.

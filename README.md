@@ -1,15 +1,19 @@
 # Does the Agenda Decide
 
-A working group compares rival proposals two at a time, and each survivor faces the next. Given the
-members' rankings, this command counts the permitted agendas that each of up to fifteen proposals
-would win. It gives an example agenda for every possible winner, and explains the circles of
-preference that make the order matter. It can also show whose absence would change who can win. It
-assumes that members vote as they ranked.
+This command tells a working group whether the chair's order of voting would settle the outcome.
 
-    stet build
-    tmp/main examples/wire-format.txt
+The group compares rival proposals two at a time. The first proposal on the agenda opens as the
+*survivor*, and each of the others then challenges it in turn. A challenger that has the required
+majority *displaces* the survivor and takes its place, and the last survivor wins. So the same
+members can choose different winners under different agendas.
 
-That file holds:
+You write down how the members rank up to fifteen proposals. The command counts the permitted
+agendas that each proposal would win, gives an example for every possible winner, and explains why
+the order matters. It assumes that members vote as they ranked.
+
+## A first report
+
+Write the meeting in a text file. This one is examples/wire-format.txt:
 
     # Which wire format should the standard require?
     proposals: JSON, CBOR, Protobuf, XML
@@ -21,7 +25,13 @@ That file holds:
     3 members: CBOR > Protobuf > JSON > XML
     3 members: Protobuf > XML > JSON > CBOR
 
-and the report is:
+It lists the proposals, the majority that a challenger needs, an order that every agenda has to
+keep, and the members' rankings, best first. Build the command in this folder, and give it the file:
+
+    stet build
+    tmp/main examples/wire-format.txt
+
+It prints this report, which takes a fraction of a second even for fifteen proposals:
 
     The agenda decides: 2 proposals can win, depending on the order.
 
@@ -56,16 +66,62 @@ and the report is:
       (3)  Protobuf   6*   3    -    7*
       (4)  XML        3    3    1    -
 
-To see one agenda vote by vote:
+The first line is the verdict. If one proposal wins under every permitted agenda, it says instead
+that the result is independent of the agenda. Otherwise the report shows what makes the order matter:
+
+- In a **circle**, each proposal has the votes to displace the next, and the last has the votes to
+  displace the first.
+- In a **standoff**, neither of two proposals has the votes to displace the other, so whichever is
+  already the survivor stays. A tie makes one, and so does a vote of 5 to 4 if two thirds are needed.
+- A **circle with a standoff** has steps of both kinds.
+
+Circles with no standoff are listed first, and after that the shorter come before the longer.
+
+To check an agenda, replay it vote by vote:
 
     tmp/main examples/wire-format.txt --replay "JSON, Protobuf, CBOR, XML"
 
+That prints:
+
+    To displace the survivor: more than 1/2 of the votes cast
+
+    JSON opens.
+    Protobuf displaces JSON, 6 to 2.
+    CBOR displaces Protobuf, 5 to 3.
+    XML fails to displace CBOR, 3 to 4.
+    CBOR wins.
+
 If the first name starts with a dash, join it on, as in `--replay="-O2, -O3"`.
 
-With no file, or `-`, it reads standard input. It exits with 0 whatever the verdict, with 1 for a
-mistake in the file, an absence or the replayed agenda, with 2 for a wrong option or a file that
-can't be read, and with 3 if output was lost, or quietly with 141 if that's because a pipe was
-closed. A report on fifteen proposals takes a fraction of a second.
+## Writing the file
+
+With no file, or with `-`, the command reads standard input. These are the kinds of line:
+
+| Line | Meaning |
+|-|-|
+| `proposals: A, B, C` | This names one to fifteen proposals. It comes once, before any line that uses them. A name can't contain `,`, `>`, `=` or the word `before`. |
+| `majority: simple` | This is what a challenger needs to displace the survivor, and it comes once. `simple` is more for than against. `2/3` or `60%` is at least that share of the votes cast, and you can write `more than 2/3`. Add `of all members` to count those who abstain too. |
+| `majority: 5 votes` | The majority can be a number instead. Here at least five of those present have to prefer the challenger. You can write `at least 5 votes`, or `1 vote`. It's in digits, from 1 to the number of members. |
+| `order: A before B` | A must come somewhere earlier than B. Give any number of these. `A before B before C` and `A, B before C` work too. |
+| `member Ann: A > B = C` | Ann ranks all the proposals, best first. She abstains between B and C. |
+| `3 members: C > B > A` | Three members share this ranking. |
+| `# …` | A comment goes on a line of its own. |
+
+Abstentions and absences don't lower a number of votes. If too few are present to reach it, nothing
+is displaced, and whichever proposal opens the agenda wins. A challenger always needs more for than
+against too, so under `3 votes` it fails on 3 to 5, or 4 to 4. That only matters if the number is
+half the members or fewer, counting any who are absent, and then the rule is stated as `at least 3
+votes, and more for than against`.
+
+Wherever the names of members or proposals are compared, these differences don't count:
+
+- Case, extra spaces, and characters that aren't drawn.
+- `I`, `İ`, `ı` and `i`, which are one letter.
+- Accents on a Greek letter, so `Νίκος` is `ΝΙΚΟΣ`.
+- `'`, `‘` and `’`, which are one apostrophe.
+
+Any other difference makes two names. So `José` and `Jose` are two members, with a vote each, as are
+`J. Lee` and `J.Lee`, or a name in full-width letters and in ordinary ones.
 
 ## Members who stay away
 
@@ -79,7 +135,7 @@ stay away too, so long as one remains. It can't be used with `--replay`.
 
     tmp/main examples/wire-format.txt --absent Bo --absences 3
 
-prints this in place of the report:
+That prints this in place of the report:
 
     Who can win could change with 1 absent.
 
@@ -101,37 +157,24 @@ N. Fifteen proposals with 30 rankings and close votes take about a second for N 
 seconds for N of 3. With 60 rankings, N of 3 takes over a minute. Members who are given to
 `--absent` add next to nothing, wherever their lines stand.
 
-## The file
+## Exit codes
 
-| Line | Meaning |
+| Code | Meaning |
 |-|-|
-| `proposals: A, B, C` | One to fifteen names. It comes once, before any line that uses them. A name can't contain `,`, `>`, `=` or the word `before`. |
-| `majority: simple` | What a challenger needs to displace the survivor. It comes once. `simple` is more for than against. `2/3` or `60%` is at least that share of the votes cast, and you can write `more than 2/3`. Add `of all members` to count those who abstain too. |
-| `majority: 5 votes` | The majority as a number instead: at least five of those present have to prefer the challenger. You can write `at least 5 votes`, or `1 vote`. It's in digits, from 1 to the number of members. |
-| `order: A before B` | A must come somewhere earlier than B. Give any number of these. `A before B before C` and `A, B before C` work too. |
-| `member Ann: A > B = C` | One member's ranking of all the proposals, best first. Ann abstains between B and C. |
-| `3 members: C > B > A` | A ranking that several members share. |
-| `# …` | A comment, on a line of its own. |
-
-Wherever the names of members or proposals are compared, these differences don't count:
-
-- Case, extra spaces, and characters that aren't drawn.
-- `I`, `İ`, `ı` and `i`, which are one letter.
-- Accents on a Greek letter, so `Νίκος` is `ΝΙΚΟΣ`.
-- `'`, `‘` and `’`, which are one apostrophe.
-
-Any other difference makes two names. So `José` and `Jose` are two members, with a vote each, as are
-`J. Lee` and `J.Lee`, or a name in full-width letters and in ordinary ones.
-
-Abstentions and absences don't lower a number of votes. If too few are present to reach it, nothing
-is displaced, and whichever proposal opens the agenda wins. A challenger always needs more for than
-against too, so under `3 votes` it fails on 3 to 5, or 4 to 4. That only matters if the number is
-half the members or fewer, counting any who are absent, and then the rule is stated as `at least 3
-votes, and more for than against`.
+| 0 | The answer was printed, whatever the verdict. |
+| 1 | There's a mistake in the file, in an absence or in the replayed agenda. The reason is printed on standard error. |
+| 2 | An option is wrong, or the file can't be read. |
+| 3 | The report, the replay or the answer to `--absences` couldn't be written, as on a full disk. |
+| 101 | The text of `--help` couldn't be written. |
+| 141 | The output went to a pipe that was closed. No message is printed. |
 
 ## What's proved, and what's only tested
 
-These are proved for every meeting, whoever is absent.
+You can rely on the counts, the examples and the verdict: they're proved right for every meeting,
+whoever is absent. The proofs start from the meeting as it was read, and stop at the results before
+they're put into words. So reading the file and printing the answer are only tested.
+
+### Proved
 
 **Votes**
 
@@ -158,8 +201,8 @@ These are proved for every meeting, whoever is absent.
 **The explanation**
 
 - When order matters, no proposal displaces every rival, and every possible winner is in one of the
-  circles or standoffs that are found. None of those has a proposal twice. Circles with no standoff
-  are listed first, and after that the shorter come before the longer.
+  circles or standoffs that are found. None of those has a proposal twice, and they're in the order
+  that's given above.
 - Each step of a circle is true of the rankings. In some permitted agenda its two proposals meet,
   and the first survives. It may survive as the one that's challenged: above, JSON has the votes to
   displace CBOR, but must come earlier, so a replay says "CBOR fails to displace JSON".
@@ -174,35 +217,22 @@ These are proved for every meeting, whoever is absent.
   whether it can win. So it finds no change only when there is none, and otherwise finds the fewest
   absences that make one.
 - An entry's people are all present. With them absent too, the proposal can win if it couldn't, or
-  can't if it could, and no smaller group would do that.
+  can't if it could, and no fewer people would do that.
 - The agenda for a "could win" entry is permitted, and the proposal wins it with those people absent.
 
-The proofs start from the rankings, majority, orders and absences as they were read, and stop at the
-results before they're put into words. These are only tested:
+### Only tested
 
-- **Reading the file, who is absent and a replay's names,** including that a mistake is refused with
-  its reason, and that a correct file is accepted. Which spellings are one name, and so that nobody
-  has two votes, is tried on names drawn from Latin, Turkish, Greek and Cyrillic letters.
-- **Everything that's printed,** and the code that hands each result on to be printed. The report and
-  the replay are compared with a model that holds every permitted meeting vote by vote. That covers
-  the verdict, the ground rules, the counts, shares and order of the rows, the examples, each step of
-  the explanation, and the grid. The model tries any required order for up to six proposals, and for
-  seven to fifteen, orders that leave under 2,000 agendas. Every order of up to five proposals is
-  replayed. Fifteen with no required order are tried on rankings whose answer is known by symmetry,
-  in a test and through the built program. The model has six shares and three numbers of votes, of
-  which one is small enough for a minority to reach. Under each of those, the rule is also read
-  back from the printed words, and compared with the result of every vote of up to four a side.
-- **What's printed when members are absent.** The report and the replay are compared with the same
-  model, with up to three absent. `--absences` is compared with trying every absence, for up to four
-  proposals. That covers which of the smallest groups is chosen, and that an entry's example is the
-  report's. Entries are also checked against the report and a replay, for up to eight proposals, and
-  for fifteen through the built program.
-- **How long `--absences` takes.** The built program has ten seconds for 30 rankings and N of 2. It
-  has the same for N of 3 on 1,000 members whose result is beyond doubt, and on close votes with
-  20,000 apologies.
-- **Which example and which circles are chosen:** that the example is the first in dictionary order,
-  that the search for a way round a circle finds a shortest one, and that the circles link all the
-  winners to each other with none that adds nothing.
-- **That reading, tallying, trying absences, replaying and printing never crash.** Their arithmetic
-  and indexes are checked as the program runs, so a slip there would stop it and not give a wrong
-  number.
+- **Reading** the file, who is absent and a replay's names is only tested. That includes refusing a
+  mistake with its reason, and telling which spellings are one name, so that nobody has two votes.
+- **Everything that's printed** is only tested, along with the code that hands each result on to be
+  printed. The tests compare it with a slow model that holds every agenda vote by vote, on meetings
+  that are small enough for that, and check some larger ones whose answer is known.
+- **The choice among right answers** is only tested: which example is given, which circles are
+  shown and that they link all the winners to each other, and which people an entry lists.
+- **How long `--absences` takes** is only tested, on sample meetings.
+- **That reading, tallying, trying absences, replaying and printing never crash** is only tested.
+  Their arithmetic and indexes are checked as the program runs, so a slip there would stop it and
+  not give a wrong number.
+
+To run the proofs and the tests, use `stet prove --thorough` and `stet test --thorough --scripts`.
+NOTES.md has the rules that must always hold, and the finer points that this page leaves out.
