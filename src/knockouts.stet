@@ -9,8 +9,6 @@ fn opponents_of(contest: Contest, survivors: [ProposalSet], challenger: Int) -> 
 
   var opponents: ProposalSet = 0
   for waiting in 0..survivors.size {
-    invariant are_opponents_of(contest, challenger, opponents, waiting)
-
     if is_ready(contest, waiting, challenger) { opponents |= survivors[waiting] }
   }
 
@@ -30,10 +28,7 @@ pub fn possible_knockouts(contest: Contest) -> Relation {
 
   var knockouts = no_pairs
   for victor in 0..contest.size {
-    invariant every done in 0..victor { has_knockouts_by(contest, knockouts, done, contest.size) }
-
     for loser in 0..contest.size {
-      invariant every done in 0..victor { has_knockouts_by(contest, knockouts, done, contest.size) }
       invariant has_knockouts_by(contest, knockouts, victor, loser)
 
       proof knockout_is_a_vote_won(contest, victor, loser)

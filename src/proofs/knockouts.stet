@@ -81,8 +81,6 @@ proof fn vote_is_possible(contest: Contest, waiting: ProposalSet, survivor: Int,
         and leaves(contest, start, waiting)
         and survivor_of(contest, start) == survivor
         and keeps_order(contest.size, contest.precedes, known) {
-      permitted_keeps_order(contest, known)
-      take_next(contest, start, waiting, challenger)
       start_is_held(contest, start + [challenger], known, victor, loser)
     }
   }
@@ -101,6 +99,7 @@ proof fn knockout_is_a_vote_won(contest: Contest, victor: Int, loser: Int) {
   require permits_an_agenda(contest.size, contest.precedes), contest.has(victor), contest.has(loser)
   claim can_knock_out(contest, victor, loser) == can_win_vote(contest, victor, loser)
 
+  // A vote that the victor wins as the challenger is held in some agenda.
   prove every waiting in 0..everyone(contest) + 1 {
     if can_take(contest, waiting, victor)
         and can_survive(contest, waiting, loser)
@@ -111,6 +110,7 @@ proof fn knockout_is_a_vote_won(contest: Contest, victor: Int, loser: Int) {
     vote_is_possible(contest, waiting, loser, victor)
   }
 
+  // So is one that it wins as the survivor.
   prove every waiting in 0..everyone(contest) + 1 {
     if can_take(contest, waiting, loser)
         and can_survive(contest, waiting, victor)
@@ -121,6 +121,7 @@ proof fn knockout_is_a_vote_won(contest: Contest, victor: Int, loser: Int) {
     vote_is_possible(contest, waiting, victor, loser)
   }
 
+  // And every vote that an agenda holds is one of those.
   prove every agenda: [Int] {
     every taken in 0..agenda.size + 1 {
       if is_permitted(contest, agenda)

@@ -75,12 +75,14 @@ proof fn margin_is_enough(meeting: Meeting, limit: Int, challenger: Int, survivo
   } by {
     if are_present(ballots, absentees) and absentees.size <= limit {
       absentees_are_within_side(ballots, absentees, challenger, survivor)
-      absentees_are_within_side(ballots, absentees, survivor, challenger)
+      absentees_are_within_side(ballots, absentees, survivor, challenger)  // The other side too.
       yes = in_favor - preferring_among(ballots, absentees, challenger, survivor)
       no = against - preferring_among(ballots, absentees, survivor, challenger)
 
-      // If the worst carries then so does this, and if this carries then so does the best.
+      // If the worst carries then so does this.
       support_never_hurts(rule, least_for, against, yes, no, members)
+
+      // If this carries then so does the best.
       support_never_hurts(rule, yes, no, in_favor, least_against, members)
     }
   }
@@ -152,7 +154,6 @@ proof fn winners_never_change(
 
     strongest_always_wins(contest, leader, proposal)
     strongest_always_wins(after, leader, proposal)
-    prove every agenda: [Int] { is_permitted(contest, agenda) == is_permitted(after, agenda) }
     prove agendas_permitted(contest) == agendas_permitted(after)
   } else {
     contest_decides(meeting, absentees, contest)
